@@ -1,0 +1,22 @@
+import ./driver { Driver, escape, shows }
+import ./plan { Plan }
+
+test "a player is added" {
+  var coach = Driver(Plan.new())
+  expect coach.press("").contains("Press n to add")
+  expect shows(coach.press("n7\r Zoë Quinn \r2.5\r"), "7 Zoë Quinn 2.5")
+  expect coach.state.dialog is none and not coach.session.has_quit()
+}
+
+test "a mistake leaves the form open, to be corrected" {
+  (keys, message) = each(
+    ("n100\rBo\r1\r", "A shirt number is from 0 to 99."),
+    ("n8\r \r1\r", "Type the player's name."),
+    ("n8\rBo\r1.2\r", "Points go in halves"),
+    ("n7\rBo\r1\r", "Ann already wears 7."),
+  )
+  var coach = Driver(Plan.new())
+  _ = coach.press("n7\rAnn\r2\r")
+  expect coach.press(keys).contains(message) and coach.state.dialog is not none
+  expect not coach.press(escape).contains(message) and coach.state.plan.players.size == 1
+}

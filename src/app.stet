@@ -39,6 +39,7 @@ fn App.refuse(edit self, text: Str) { @notice = Notice { text, is_problem: true 
 fn explain(refusal: Refusal) -> Text {
   match refusal {
     :shirt_taken(wearer) => "{wearer.name} already wears {wearer.shirt}."
+    :over_limit => "That lineup is over the limit, so it can't be approved."
   }
 }
 

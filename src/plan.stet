@@ -1,11 +1,34 @@
 // The plan for one game. Only this module can change it, so its claims hold everywhere.
+import ./lineup { Lineup, first_four, fits, is_legal }
 import ./player { Player }
+import ./points { HalfPoints }
 
-pub type Plan { pub readonly players: List<Player> = [] }
+pub type GameMinutes = Int where 1 <= it <= 999
+pub type ShiftSeconds = Int where 1 <= it <= 999 * 60
+
+// A shift that isn't approved is a draft, and may be over the limit.
+pub data Shift { seconds: ShiftSeconds, lineup: Lineup, is_approved: Bool = false }
+
+// The defaults are the sport's usual ones: 8 points, and four quarters of 8 minutes.
+pub type Plan {
+  pub readonly limit_half_points: HalfPoints = 16,
+  pub readonly game_minutes: GameMinutes = 32,
+  pub readonly players: List<Player> = [],
+  pub readonly shifts: List<Shift> = [],
+}
   claim shirts_differ(@players), "two players have the same shirt"
+  claim every shift in @shifts { shift.lineup[3] < @players.size }, "a lineup has an unknown player"
+  claim every shift in @shifts {
+    if shift.is_approved { is_legal(shift.lineup, @players, @limit_half_points) }
+  },
+    "an approved lineup is over the limit"
+
+  // There are no shifts until there are four players to fill them.
+  claim if @players.size >= 4 { @shifts.sum(shift => shift.seconds) == 60 * @game_minutes },
+    "the shifts don't add up to the game's length"
 
 // Why a change wasn't made.
-pub type Refusal = shirt_taken(Player)
+pub type Refusal = shirt_taken(Player) | over_limit
 
 spec fn shirts_differ(players: [Player]) -> Bool {
   every i in 0..players.size {
@@ -15,6 +38,11 @@ spec fn shirts_differ(players: [Player]) -> Bool {
 
 pub fn Plan.new() -> Plan { Plan {} }
 
+pub fn Plan.half_points(self, four: Lineup) -> Int { lineup.half_points(four, @players) }
+
+pub fn Plan.fits(self, four: Lineup) -> Bool { fits(four, @players, @limit_half_points) }
+
+// The fourth player completes a lineup, which is then drafted for all four quarters.
 pub fn Plan.add_player(edit self, player: Player) {
   claim fails == (old @players).any(other => other.shirt == player.shirt)
   claim if succeeds { @players == old @players + [player] } else { self == old self }
@@ -24,4 +52,61 @@ pub fn Plan.add_player(edit self, player: Player) {
   }
 
   @players.push(player)
+  if @players.size == 4 {
+    quarter = Shift { seconds: @game_minutes * 15, lineup: first_four }
+    @shifts = [quarter, quarter, quarter, quarter]
+  }
+}
+
+pub fn Plan.approve(edit self, at: Size) {
+  require at < @shifts.size
+
+  claim succeeds == is_legal((old @shifts)[at].lineup, @players, @limit_half_points)
+  claim if succeeds {
+    @shifts == (old @shifts).with_item_at(at, Shift { ..(old @shifts)[at], is_approved: true })
+  } else {
+    self == old self
+  }
+
+  if not @fits(@shifts[at].lineup) { fail Refusal.over_limit }
+  @shifts[at].is_approved = true
+}
+
+pub fn Plan.withdraw_approval(edit self, at: Size) {
+  require at < @shifts.size
+
+  @shifts[at].is_approved = false
+}
+
+// What the coach approved was the old lineup, so a different one is a draft.
+pub fn Plan.set_lineup(edit self, at: Size, four: Lineup) {
+  require at < @shifts.size, four[3] < @players.size
+
+  if four != @shifts[at].lineup {
+    @shifts[at] = Shift { seconds: @shifts[at].seconds, lineup: four }
+  }
+}
+
+pub fn Plan.set_limit(edit self, half_points: HalfPoints) {
+  claim @limit_half_points == half_points and @players == old @players
+  claim is_rechecked(old @shifts, @shifts, @players, half_points)
+
+  @shifts = rechecked(@shifts, @players, half_points)
+  @limit_half_points = half_points
+}
+
+// The shifts are the same, except that just those that are over the limit have lost their approval.
+spec fn is_rechecked(before: [Shift], after: [Shift], players: [Player], limit: Int) -> Bool {
+  after.size == before.size and every at, shift in before {
+    after[at].seconds == shift.seconds
+      and after[at].lineup == shift.lineup
+      and after[at].is_approved == (shift.is_approved and is_legal(shift.lineup, players, limit))
+  }
+}
+
+fn rechecked(shifts: [Shift], players: [Player], limit: HalfPoints) -> List<Shift> {
+  shifts.map(shift => Shift {
+    ..shift,
+    is_approved: shift.is_approved and fits(shift.lineup, players, limit),
+  })
 }

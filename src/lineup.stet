@@ -1,0 +1,56 @@
+// The four on court.
+import ./player { Player }
+
+// Four positions in the list of players. They're kept in order, so they all differ, and there's
+// only one way to write each lineup.
+pub type Lineup = [Size; 4] where it[0] < it[1] < it[2] < it[3], "must be four players, in order"
+
+pub const first_four: Lineup = [0, 1, 2, 3]
+
+pub fn plays(four: Lineup, player: Int) -> Bool {
+  four[0] == player or four[1] == player or four[2] == player or four[3] == player
+}
+
+pub fn half_points(four: Lineup, players: [Player]) -> Int {
+  require four[3] < players.size
+
+  players[four[0]].half_points
+    + players[four[1]].half_points
+    + players[four[2]].half_points
+    + players[four[3]].half_points
+}
+
+// The classification rule, as claims state it. It shares no code with `half_points`.
+pub spec fn is_legal(four: Lineup, players: [Player], limit: Int) -> Bool {
+  four[3] < players.size and four.sum(player => players[player].half_points) <= limit
+}
+
+pub fn fits(four: Lineup, players: [Player], limit: Int) -> Bool {
+  claim result == is_legal(four, players, limit)
+
+  four[3] < players.size and half_points(four, players) <= limit
+}
+
+// Returns the lineup with `on` in place of `off`.
+pub fn swapped(four: Lineup, off: Size, on: Size) -> Lineup {
+  require plays(four, off), not plays(four, on)
+
+  claim every player: Size {
+    plays(result, player) == (player == on or (plays(four, player) and player != off))
+  }
+
+  [a, b, c, d] = four
+  (low, middle, high) = if off == a {
+    (b, c, d)
+  } else if off == b {
+    (a, c, d)
+  } else if off == c {
+    (a, b, d)
+  } else {
+    (a, b, c)
+  }
+
+  if on < low { return [on, low, middle, high] }
+  if on < middle { return [low, on, middle, high] }
+  if on < high { [low, middle, on, high] } else { [low, middle, high, on] }
+}

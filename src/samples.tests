@@ -1,0 +1,22 @@
+// Plans for tests to start from.
+import ./plan { Plan }
+import ./player { Player }
+import ./points { HalfPoints }
+
+const names: List<Text> = [
+  "Ann", "Bo", "Cy", "Di", "Ed", "Flo", "Gus", "Hal", "Ivy", "Jo", "Kit", "Lou",
+]
+
+// The players wear 1, 2, 3 and so on, and the first four are drafted for every quarter.
+pub fn plan_with(classes: [HalfPoints]) -> Plan {
+  var plan = Plan.new()
+  for at, half_points in classes {
+    plan.add_player(Player { shirt: at + 1, name: names[at % names.size], half_points })
+  }
+
+  plan
+}
+
+// Ann 3.5, Bo 2.0, Cy 2.0 and Di 0.5 are on court, with exactly 8 points.
+// Ed 3.0, Flo 2.5, Gus 1.5 and Hal 1.0 are on the bench.
+pub fn club() -> Plan { plan_with([7, 4, 4, 1, 6, 5, 3, 2]) }

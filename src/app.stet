@@ -2,26 +2,41 @@
 import ./forms { Mistake, PlayerForm }
 import ./plan { Plan, Refusal }
 
-pub type Dialog = add_player(PlayerForm)
+pub table Screen | key: Char | title: Str {
+  board          | '1'       | "Board"
+  squad          | '2'       | "Squad"
+}
+
+pub type Dialog = add_player(PlayerForm) | limit(Text)
 
 // What the last key did, or why it did nothing.
 pub data Notice { text: Text, is_problem: Bool = false }
 
 pub data App {
   plan: Plan,
-  // The cursor, as a position in the plan's players. It's 0 while there are none.
+  screen: Screen,
+  // The cursor, as positions in the plan's players and shifts. Each is 0 while there are none.
   player: Size = 0,
+  shift: Size = 0,
   dialog: Dialog? = none,
   notice: Notice? = none,
 }
 
-pub fn App.new(take plan: Plan) -> App { App { plan } }
+pub fn App.new(take plan: Plan) -> App {
+  App { screen: if plan.shifts.is_empty() { :squad } else { :board }, plan }
+}
+
+// The cursor stops at the edges.
+pub fn App.move_cursor(edit self, players: Int, shifts: Int) {
+  @player = max(min(@player + players, @plan.players.size - 1), 0)
+  @shift = max(min(@shift + shifts, @plan.shifts.size - 1), 0)
+}
 
 // Makes a change to the plan and closes any dialog, or else says why it can't.
 fn App.change(edit self, make: fn(edit Plan) fails Refusal | Mistake) -> Bool {
   var changed = copy @plan
   make(edit changed) catch e {
-    @refuse(match e {
+    @warn(match e {
       Refusal(refusal) => explain(refusal)
       Mistake(mistake) => mistake.message
     })
@@ -34,7 +49,23 @@ fn App.change(edit self, make: fn(edit Plan) fails Refusal | Mistake) -> Bool {
   true
 }
 
-fn App.refuse(edit self, text: Str) { @notice = Notice { text, is_problem: true } }
+// The same, for a change that can put approved lineups over the limit.
+fn App.change_points(edit self, make: fn(edit Plan) fails Refusal | Mistake) {
+  before = copy @plan.shifts
+  if not @change(make) { return }
+
+  var withdrawn = List<Text>()
+  for at, shift in before {
+    if shift.is_approved and not @plan.shifts[at].is_approved { withdrawn.push("{at + 1}") }
+  }
+
+  if not withdrawn.is_empty() {
+    noun = if withdrawn.size == 1 { "shift" } else { "shifts" }
+    @warn("Over the limit now. No longer approved: {noun} {withdrawn.join(", ")}.")
+  }
+}
+
+fn App.warn(edit self, text: Str) { @notice = Notice { text, is_problem: true } }
 
 fn explain(refusal: Refusal) -> Text {
   match refusal {
@@ -49,5 +80,13 @@ pub fn App.submit(edit self) {
     :add_player(form) => if @change((edit next) => next.add_player(form.read())) {
       @player = @plan.players.size - 1
     }
+    :limit(typed) => @change_points((edit next) => next.set_limit(forms.read_points(typed)))
   }
+}
+
+pub fn App.toggle_approval(edit self) {
+  at = @shift
+  _ = @change((edit next) => {
+    if next.shifts[at].is_approved { next.withdraw_approval(at) } else { next.approve(at) }
+  })
 }

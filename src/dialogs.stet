@@ -3,6 +3,7 @@ import extra/term_ui as ui
 import extra/tui { Style }
 import ./app { App, Notice }
 import ./forms { PlayerForm }
+import ./points
 
 const width: ui.Length = :fixed(60)
 
@@ -10,6 +11,9 @@ pub fn show(edit state: App) {
   edit dialog = state.dialog else return
   outcome = match edit dialog {
     :add_player(form) => player_form("New player", edit form, state.notice)
+    :limit(typed) => framed("Limit for the four on court", state.notice, () => {
+      field("Points", edit typed, points.text(state.plan.limit_half_points))
+    })
   }
 
   match outcome {

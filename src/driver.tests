@@ -5,6 +5,8 @@ import ./app { App }
 import ./plan { Plan }
 import ./view
 
+pub const down = "\x1b[B"
+pub const right = "\x1b[C"
 pub const escape = "\x1b"
 
 pub data Driver { state: App, session: ui.Session }

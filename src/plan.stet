@@ -42,6 +42,9 @@ pub fn Plan.half_points(self, four: Lineup) -> Int { lineup.half_points(four, @p
 
 pub fn Plan.fits(self, four: Lineup) -> Bool { fits(four, @players, @limit_half_points) }
 
+// When a shift starts, in seconds. Just past the last shift, this is when the game ends.
+pub fn Plan.start(self, at: Size) -> Int { @shifts[..at].sum(shift => shift.seconds) }
+
 // The fourth player completes a lineup, which is then drafted for all four quarters.
 pub fn Plan.add_player(edit self, player: Player) {
   claim fails == (old @players).any(other => other.shirt == player.shirt)

@@ -1,8 +1,11 @@
 // The frame around every screen, and the keys that work on all of them.
 import extra/term_ui as ui
 import extra/tui { Style }
-import ./app { App }
+import ./app { App, Screen }
+import ./board_view
+import ./clock
 import ./dialogs
+import ./points
 import ./squad_view
 
 // This runs again after every key, so change the state only inside a handler.
@@ -13,10 +16,36 @@ pub fn show(edit state: App) {
     false
   })
 
-  ui.label("Four on Court", style: Style { bold: true })
-  squad_view.show(edit state)
+  title_bar(state)
+  match state.screen {
+    :board => board_view.show(edit state)
+    :squad => squad_view.show(edit state)
+  }
+
   if state.dialog is none { dialogs.notice_line(state.notice) } else { ui.label("") }
-  if ui.is_pressed(:char('q'), help: "quit") { ui.quit() }
+  handle_keys(edit state)
   ui.key_help()
   dialogs.show(edit state)
+}
+
+fn handle_keys(edit state: App) {
+  for screen in Screen.all {
+    if ui.is_pressed(:char(screen.key)) { state.screen = screen }
+  }
+
+  if ui.is_pressed(:char('L')) { state.dialog = :limit("") }
+  if ui.is_pressed(:char('q'), help: "quit") { ui.quit() }
+}
+
+fn title_bar(state: App) {
+  ui.row(gap: 1, () => {
+    ui.label("Four on Court", style: Style { bold: true })
+    for screen in Screen.all {
+      ui.label(" {screen.key} {screen.title} ", style: Style { reverse: screen == state.screen })
+    }
+
+    ui.spacer()
+    limit = points.text(state.plan.limit_half_points)
+    ui.label("Limit {limit}  Game {clock.text(60 * state.plan.game_minutes)}")
+  })
 }

@@ -1,0 +1,141 @@
+// The rotation board, which has a row for each player and a column for each shift.
+import unicode
+import extra/term_ui as ui
+import extra/tui { Color, Frame, Style }
+import ./app { App }
+import ./clock
+import ./lineup { plays }
+import ./plan { Plan }
+import ./points
+import ./wording { Status }
+
+const header_rows = 2
+const footer_rows = 2
+const min_name_width = 10
+const muted = Style { dim: true }
+
+table status_color(status: Status) -> Color {
+  :approved => :green
+  :draft    => :yellow
+  :over     => :red
+}
+
+pub fn show(edit state: App) {
+  if state.plan.shifts.is_empty() {
+    ui.text("The board needs four players. Press 2 to add them to the squad.")
+    return ui.spacer()
+  }
+
+  ui.canvas((edit frame) => draw_grid(edit frame, state))
+  shift_details(state)
+  handle_keys(edit state)
+}
+
+fn handle_keys(edit state: App) {
+  if ui.is_pressed(:up) or ui.is_pressed(:char('k')) { state.move_cursor(-1, 0) }
+  if ui.is_pressed(:down) or ui.is_pressed(:char('j')) { state.move_cursor(1, 0) }
+  if ui.is_pressed(:left) or ui.is_pressed(:char('h')) { state.move_cursor(0, -1) }
+  if ui.is_pressed(:right) or ui.is_pressed(:char('l')) { state.move_cursor(0, 1) }
+  if ui.is_pressed(:char('a'), help: "approve") { state.toggle_approval() }
+}
+
+fn shift_details(state: App) {
+  color = status_color(wording.status(state.plan, state.shift))
+  ui.label(wording.shift_heading(state.plan, state.shift), style: Style { color, bold: true })
+}
+
+// The players and shifts that there's room for, and how wide to draw them.
+data Layout { name_width: Int, shift_width: Int, players: Window, shifts: Window }
+data Window { first: Int, end: Int }
+
+// Keeps the cursor near the middle of what's shown.
+fn window(count: Size, room: Int, cursor: Size) -> Window {
+  size = min(max(room, 1), count)
+  first = (cursor - size / 2).clamp(0, count - size)
+  Window { first, end: first + size }
+}
+
+// Names get whatever width the shifts don't need.
+fn lay_out(state: App, frame: Frame) -> Layout {
+  plan = state.plan
+  shift_width = max(clock.text(60 * plan.game_minutes).size, "draft".size) + 1
+  room = frame.columns - "99  99.5".size
+  longest = plan.players.map(player => unicode.display_width(player.name)).max() else 0
+  name_width = max(min(longest, room - plan.shifts.size * shift_width), min_name_width)
+  Layout {
+    name_width,
+    shift_width,
+    players: window(plan.players.size, frame.rows - header_rows - footer_rows, state.player),
+    shifts: window(plan.shifts.size, (room - name_width) / shift_width, state.shift),
+  }
+}
+
+fn Layout.shift_column(self, at: Int) -> Int {
+  "99  99.5".size + @name_width + (at - @shifts.first) * @shift_width
+}
+
+fn Layout.player_row(self, player: Int) -> Int { header_rows + player - @players.first }
+
+fn draw_grid(edit frame: Frame, state: App) {
+  layout = lay_out(state, frame)
+  draw_margins(edit frame, state.plan, layout)
+  for player in layout.players.first..layout.players.end {
+    draw_player(edit frame, state, layout, player)
+  }
+
+  for at in layout.shifts.first..layout.shifts.end { draw_shift(edit frame, state, layout, at) }
+}
+
+// Names the rows above and below the players, and says what has been scrolled out of sight.
+fn draw_margins(edit frame: Frame, plan: Plan, layout: Layout) {
+  footer = layout.player_row(layout.players.end)
+  frame.put(3, 0, "Shift" + hidden(layout.shifts, plan.shifts.size, "←", "→"), muted)
+  frame.put(3, 1, "Starts", muted)
+  frame.put(3, footer, "Points", muted)
+  frame.put(2, footer + 1, hidden(layout.players, plan.players.size, "↑", "↓"), muted)
+}
+
+fn hidden(shown: Window, count: Size, before: Str, after: Str) -> Text {
+  var text = ""
+  if shown.first > 0 { text.add(" {before}{shown.first}") }
+  if shown.end < count { text.add(" {after}{count - shown.end}") }
+  text
+}
+
+fn draw_player(edit frame: Frame, state: App, layout: Layout, player: Size) {
+  member = state.plan.players[player]
+  shirt = "{member.shirt}".pad_start(2)
+  name = unicode.fit(member.name, layout.name_width)
+  class = points.text(member.half_points).pad_start(4)
+  style = Style { reverse: player == state.player }
+  frame.put(0, layout.player_row(player), "{shirt} {name} {class}", style)
+}
+
+fn draw_shift(edit frame: Frame, state: App, layout: Layout, at: Size) {
+  plan = state.plan
+  four = plan.shifts[at].lineup
+  status = wording.status(plan, at)
+  style = Style { color: status_color(status) }
+  column = layout.shift_column(at) + 1
+  width = layout.shift_width - 1
+  footer = layout.player_row(layout.players.end)
+
+  frame.put(column, 0, unicode.center("{at + 1}", width), Style { reverse: at == state.shift })
+  frame.put(column, 1, unicode.center(clock.text(plan.start(at)), width), muted)
+  for player in layout.players.first..layout.players.end {
+    row = layout.player_row(player)
+    if plays(four, player) {
+      frame.put(column, row, unicode.center("■■■", width), style)
+    } else {
+      frame.put(column, row, unicode.center("·", width), muted)
+    }
+
+    if at == state.shift and player == state.player {
+      frame.put(column, row, "[", Style { bold: true })
+      frame.put(column + width - 1, row, "]", Style { bold: true })
+    }
+  }
+
+  frame.put(column, footer, unicode.center(points.text(plan.half_points(four)), width), style)
+  frame.put(column, footer + 1, unicode.center(status.mark, width), style)
+}

@@ -1,0 +1,40 @@
+import ./driver { Driver, down, right, shows }
+import ./samples { club, plan_with }
+
+test "the board shows who plays each shift, and its points" {
+  var plan = club()
+  plan.set_lineup(1, [1, 2, 3, 4])
+  plan.set_lineup(2, [0, 1, 2, 7])
+  var coach = Driver(plan)
+  screen = coach.press("a{down}{right}")
+  expect shows(screen, "Starts 0:00 8:00 16:00 24:00")
+  expect shows(screen, "1 Ann 3.5 ■■■ · ■■■ ■■■") and shows(screen, "2 Bo 2.0 ■■■ [■■■] ■■■ ■■■")
+  expect shows(screen, "Points 8.0 7.5 8.5 8.0") and shows(screen, "OK draft OVER draft")
+  expect shows(screen, "Shift 2 8:00-16:00 7.5 of 8.0 DRAFT")
+}
+
+test "a shift is approved and withdrawn, unless it's over the limit" {
+  var coach = Driver(club())
+  expect shows(coach.press("a"), "8.0 of 8.0 approved")
+  expect shows(coach.press("a"), "8.0 of 8.0 DRAFT")
+  expect shows(coach.press("L7.5\r"), "8.0 of 7.5 OVER THE LIMIT")
+  expect coach.press("a").contains("can't be approved")
+}
+
+test "the coach is told which approvals a lower limit has withdrawn" {
+  var coach = Driver(club())
+  expect coach.press("allaL7.25\r").contains("Points go in halves")
+  expect coach.press("\x157\r").contains("No longer approved: shifts 1, 3.")
+}
+
+test "a long squad scrolls, and the cursor stops at the edges" {
+  var coach = Driver(plan_with(List.filled(30, 4)), size: (40, 16))
+  screen = coach.press("j".repeat(40) + "l".repeat(9))
+  expect shows(screen, "30 Flo 2.0") and screen.contains("[ · ]") and screen.contains("↑")
+  expect shows(coach.press("k".repeat(40) + "h".repeat(9)), "1 Ann 2.0 [■■■]")
+}
+
+test "with fewer than four players, the board asks for more" {
+  var coach = Driver(plan_with([4, 4, 4]))
+  expect coach.press("1ajl").contains("The board needs four players.")
+}

@@ -54,3 +54,19 @@ pub fn swapped(four: Lineup, off: Size, on: Size) -> Lineup {
   if on < middle { return [low, on, middle, high] }
   if on < high { [low, middle, on, high] } else { [low, middle, high, on] }
 }
+
+// How many players have to go off to get from one lineup to another, as claims state it.
+pub spec fn replaced_count(from: Lineup, to: Lineup) -> Int {
+  from.count(player => not to.has(player))
+}
+
+pub fn changes(from: Lineup, to: Lineup) -> Int {
+  claim result == replaced_count(from, to)
+
+  newcomer(from, to[0]) + newcomer(from, to[1]) + newcomer(from, to[2]) + newcomer(from, to[3])
+}
+
+// 1 for a player who would have to come on, or else 0.
+pub fn newcomer(from: Lineup, player: Int) -> Int {
+  if plays(from, player) { 0 } else { 1 }
+}

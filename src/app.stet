@@ -1,13 +1,23 @@
 // The state of the interface, and what the coach can do to it. Nothing here draws or uses a port.
 import ./forms { Mistake, PlayerForm }
+import ./lineup { Lineup, plays, swapped }
 import ./plan { Plan, Refusal }
+import ./substitutions { Move }
 
 pub table Screen | key: Char | title: Str {
   board          | '1'       | "Board"
   squad          | '2'       | "Squad"
 }
 
-pub type Dialog = add_player(PlayerForm) | limit(Text)
+pub type Dialog = add_player(PlayerForm) | limit(Text) | offers(Offers)
+
+// Substitutions to choose from. `over_limit` is the plain swap that the coach tried, if any.
+pub data Offers {
+  move: Move,
+  lineups: List<Lineup>,
+  selected: Size = 0,
+  over_limit: Lineup? = none,
+}
 
 // What the last key did, or why it did nothing.
 pub data Notice { text: Text, is_problem: Bool = false }
@@ -18,6 +28,8 @@ pub data App {
   // The cursor, as positions in the plan's players and shifts. Each is 0 while there are none.
   player: Size = 0,
   shift: Size = 0,
+  // A player who has been picked up in the cursor's shift, to swap with another.
+  held: Size? = none,
   dialog: Dialog? = none,
   notice: Notice? = none,
 }
@@ -26,8 +38,12 @@ pub fn App.new(take plan: Plan) -> App {
   App { screen: if plan.shifts.is_empty() { :squad } else { :board }, plan }
 }
 
+// The lineup of the cursor's shift.
+pub fn App.lineup(self) -> Lineup { @plan.shifts[@shift].lineup }
+
 // The cursor stops at the edges.
 pub fn App.move_cursor(edit self, players: Int, shifts: Int) {
+  if shifts != 0 { @held = none }
   @player = max(min(@player + players, @plan.players.size - 1), 0)
   @shift = max(min(@shift + shifts, @plan.shifts.size - 1), 0)
 }
@@ -45,6 +61,7 @@ fn App.change(edit self, make: fn(edit Plan) fails Refusal | Mistake) -> Bool {
   }
 
   @plan = changed
+  @held = none
   @dialog = none
   true
 }
@@ -81,6 +98,7 @@ pub fn App.submit(edit self) {
       @player = @plan.players.size - 1
     }
     :limit(typed) => @change_points((edit next) => next.set_limit(forms.read_points(typed)))
+    :offers(offers) => if offers.lineups.get(offers.selected) is some(four) { @set_lineup(four) }
   }
 }
 
@@ -89,4 +107,39 @@ pub fn App.toggle_approval(edit self) {
   _ = @change((edit next) => {
     if next.shifts[at].is_approved { next.withdraw_approval(at) } else { next.approve(at) }
   })
+}
+
+pub fn App.set_lineup(edit self, four: Lineup) {
+  at = @shift
+  _ = @change((edit next) => next.set_lineup(at, four))
+}
+
+// Returns who goes off and who comes on if this player is swapped with the held one. That takes one
+// from the court and one from the bench.
+pub fn App.swap_with_held(self, player: Size) -> (Size, Size)? {
+  held = try @held
+  if plays(@lineup(), held) == plays(@lineup(), player) { return none }
+  if plays(@lineup(), held) { (held, player) } else { (player, held) }
+}
+
+// Picks up the cursor's player, or swaps them with the one who's held. A swap that doesn't fit
+// opens the pairs that would pay for it.
+pub fn App.pick(edit self) {
+  (off, on) = @swap_with_held(@player) else {
+    @held = if @held == @player { none } else { @player }
+    return
+  }
+
+  four = swapped(@lineup(), off, on)
+  if @plan.fits(four) { @set_lineup(four) } else { @offer(Move { off, on }, over_limit: four) }
+}
+
+// Offers the ways to take the cursor's player off, or to bring them on.
+pub fn App.suggest(edit self) {
+  @offer(if plays(@lineup(), @player) { Move { off: @player } } else { Move { on: @player } })
+}
+
+fn App.offer(edit self, move: Move, over_limit: Lineup? = none) {
+  @held = none
+  @dialog = :offers(Offers { move, lineups: substitutions.offers(@plan, @shift, move), over_limit })
 }

@@ -4,7 +4,7 @@ import extra/term_ui as ui
 import extra/tui { Color, Frame, Style }
 import ./app { App }
 import ./clock
-import ./lineup { plays }
+import ./lineup { plays, swapped }
 import ./plan { Plan }
 import ./points
 import ./wording { Status }
@@ -12,6 +12,7 @@ import ./wording { Status }
 const header_rows = 2
 const footer_rows = 2
 const min_name_width = 10
+const shirt_and_class_width = "99  99.5 ".size
 const muted = Style { dim: true }
 
 table status_color(status: Status) -> Color {
@@ -36,6 +37,12 @@ fn handle_keys(edit state: App) {
   if ui.is_pressed(:down) or ui.is_pressed(:char('j')) { state.move_cursor(1, 0) }
   if ui.is_pressed(:left) or ui.is_pressed(:char('h')) { state.move_cursor(0, -1) }
   if ui.is_pressed(:right) or ui.is_pressed(:char('l')) { state.move_cursor(0, 1) }
+  if state.held is not none and ui.is_pressed(:escape, help: "put down") { state.held = none }
+  if ui.is_pressed(:char(' '), help: if state.held is none { "pick up" } else { "swap" }) {
+    state.pick()
+  }
+
+  if ui.is_pressed(:enter, help: "substitutions") { state.suggest() }
   if ui.is_pressed(:char('a'), help: "approve") { state.toggle_approval() }
 }
 
@@ -59,7 +66,7 @@ fn window(count: Size, room: Int, cursor: Size) -> Window {
 fn lay_out(state: App, frame: Frame) -> Layout {
   plan = state.plan
   shift_width = max(clock.text(60 * plan.game_minutes).size, "draft".size) + 1
-  room = frame.columns - "99  99.5".size
+  room = frame.columns - shirt_and_class_width - "]".size
   longest = plan.players.map(player => unicode.display_width(player.name)).max() else 0
   name_width = max(min(longest, room - plan.shifts.size * shift_width), min_name_width)
   Layout {
@@ -71,7 +78,7 @@ fn lay_out(state: App, frame: Frame) -> Layout {
 }
 
 fn Layout.shift_column(self, at: Int) -> Int {
-  "99  99.5".size + @name_width + (at - @shifts.first) * @shift_width
+  shirt_and_class_width + @name_width + (at - @shifts.first) * @shift_width
 }
 
 fn Layout.player_row(self, player: Int) -> Int { header_rows + player - @players.first }
@@ -123,19 +130,36 @@ fn draw_shift(edit frame: Frame, state: App, layout: Layout, at: Size) {
   frame.put(column, 0, unicode.center("{at + 1}", width), Style { reverse: at == state.shift })
   frame.put(column, 1, unicode.center(clock.text(plan.start(at)), width), muted)
   for player in layout.players.first..layout.players.end {
+    (text, cell_style) = cell(state, at, player, style)
     row = layout.player_row(player)
-    if plays(four, player) {
-      frame.put(column, row, unicode.center("■■■", width), style)
-    } else {
-      frame.put(column, row, unicode.center("·", width), muted)
-    }
-
+    frame.put(column, row, unicode.center(text, width), cell_style)
     if at == state.shift and player == state.player {
-      frame.put(column, row, "[", Style { bold: true })
-      frame.put(column + width - 1, row, "]", Style { bold: true })
+      frame.put(column - 1, row, "[", Style { bold: true })
+      frame.put(column + width, row, "]", Style { bold: true })
     }
   }
 
   frame.put(column, footer, unicode.center(points.text(plan.half_points(four)), width), style)
   frame.put(column, footer + 1, unicode.center(status.mark, width), style)
+}
+
+// While a player is held, each possible partner's cell shows the total after that swap.
+fn cell(state: App, at: Size, player: Size, on_court: Style) -> (Text, Style) {
+  plan = state.plan
+  four = plan.shifts[at].lineup
+  if at == state.shift and state.held == player {
+    return ("held", Style { color: :cyan, reverse: true })
+  }
+
+  if at == state.shift and state.swap_with_held(player) is some((off, on)) {
+    after = swapped(four, off, on)
+    total = points.text(plan.half_points(after))
+    return if plan.fits(after) {
+      (total, Style { color: :green })
+    } else {
+      ("{total}!", Style { color: :red })
+    }
+  }
+
+  if plays(four, player) { ("■■■", on_court) } else { ("·", muted) }
 }

@@ -1,4 +1,4 @@
-import ./driver { Driver, down, right, shows }
+import ./driver { Driver, down, escape, right, shows }
 import ./samples { club, plan_with }
 
 test "the board shows who plays each shift, and its points" {
@@ -8,7 +8,7 @@ test "the board shows who plays each shift, and its points" {
   var coach = Driver(plan)
   screen = coach.press("a{down}{right}")
   expect shows(screen, "Starts 0:00 8:00 16:00 24:00")
-  expect shows(screen, "1 Ann 3.5 ■■■ · ■■■ ■■■") and shows(screen, "2 Bo 2.0 ■■■ [■■■] ■■■ ■■■")
+  expect shows(screen, "1 Ann 3.5 ■■■ · ■■■ ■■■") and shows(screen, "2 Bo 2.0 ■■■ [ ■■■ ] ■■■ ■■■")
   expect shows(screen, "Points 8.0 7.5 8.5 8.0") and shows(screen, "OK draft OVER draft")
   expect shows(screen, "Shift 2 8:00-16:00 7.5 of 8.0 DRAFT")
 }
@@ -30,11 +30,48 @@ test "the coach is told which approvals a lower limit has withdrawn" {
 test "a long squad scrolls, and the cursor stops at the edges" {
   var coach = Driver(plan_with(List.filled(30, 4)), size: (40, 16))
   screen = coach.press("j".repeat(40) + "l".repeat(9))
-  expect shows(screen, "30 Flo 2.0") and screen.contains("[ · ]") and screen.contains("↑")
-  expect shows(coach.press("k".repeat(40) + "h".repeat(9)), "1 Ann 2.0 [■■■]")
+  expect shows(screen, "30 Flo 2.0") and shows(screen, "[ · ]") and screen.contains("↑")
+  expect shows(coach.press("k".repeat(40) + "h".repeat(9)), "1 Ann 2.0 [ ■■■ ]")
 }
 
 test "with fewer than four players, the board asks for more" {
   var coach = Driver(plan_with([4, 4, 4]))
   expect coach.press("1ajl").contains("The board needs four players.")
+}
+
+test "a swap that fits is made at once, in the cursor's shift alone" {
+  var coach = Driver(club())
+  screen = coach.press("lj ")
+  expect shows(screen, "7 Gus 1.5 · 7.5 ·") and shows(screen, "5 Ed 3.0 · 9.0! ·")
+  expect shows(coach.press("jjjjj "), "Points 8.0 7.5 8.0 8.0")
+  expect coach.state.lineup() == [0, 2, 3, 6] and coach.state.held is none
+}
+
+test "a swap that doesn't fit offers the pairs that do" {
+  var coach = Driver(club())
+  screen = coach.press("j jjj ")
+  expect screen.contains("#2 Bo off, #5 Ed on") and screen.contains("1.0 over the limit")
+  expect shows(screen, "#1 Ann, #2 Bo #5 Ed, #6 Flo 8.0")
+  _ = coach.press("{down}\r")
+  expect coach.state.lineup() == [0, 3, 4, 7] and coach.state.dialog is none
+}
+
+test "a swap that doesn't fit can be canceled, or made as a draft" {
+  var coach = Driver(club())
+  expect shows(coach.press("aj jjj {escape}"), "8.0 of 8.0 approved")
+  expect shows(coach.press(" kkk d"), "9.0 of 8.0 OVER THE LIMIT")
+}
+
+test "a held player is put down by Esc, by a second Space or by leaving the shift" {
+  var coach = Driver(club())
+  expect coach.press(" ").contains("held")
+  expect not coach.press(each(escape, " ", "l")).contains("held") and coach.state.plan == club()
+}
+
+test "Enter lists the ways to move a player, or says that there are none" {
+  var coach = Driver(club())
+  expect shows(coach.press("\r"), "#1 Ann #5 Ed 7.5")
+
+  coach = Driver(plan_with([4, 4, 4, 4, 7]))
+  expect coach.press("jjjj\r\r").contains("No change of one or two players")
 }

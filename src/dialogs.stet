@@ -1,11 +1,23 @@
 // The dialogs that open over a screen.
 import extra/term_ui as ui
 import extra/tui { Style }
-import ./app { App, Notice }
+import ./app { App, Notice, Offers }
 import ./forms { PlayerForm }
+import ./lineup { Lineup }
+import ./plan { Plan }
 import ./points
+import ./substitutions { Move }
+import ./wording
 
-const width: ui.Length = :fixed(60)
+const width: ui.Length = :fixed(74)
+const max_offer_rows = 10
+const names_width = 30
+
+const offer_columns = [
+  ui.TableColumn { title: "Off" },
+  ui.TableColumn { title: "On" },
+  ui.TableColumn { title: "Points", width: :fixed(6), align: :right },
+]
 
 pub fn show(edit state: App) {
   edit dialog = state.dialog else return
@@ -14,11 +26,13 @@ pub fn show(edit state: App) {
     :limit(typed) => framed("Limit for the four on court", state.notice, () => {
       field("Points", edit typed, points.text(state.plan.limit_half_points))
     })
+    :offers(offers) => offer_list(state.plan, state.plan.shifts[state.shift].lineup, edit offers)
   }
 
   match outcome {
     :open => {}
     :submitted => state.submit()
+    :drafted(four) => state.set_lineup(four)
     :canceled => state.dialog = none
   }
 }
@@ -31,7 +45,7 @@ pub fn notice_line(notice: Notice?) {
   })
 }
 
-type Outcome = open | submitted | canceled
+type Outcome = open | submitted | drafted(Lineup) | canceled
 
 // Draws a dialog around `body`, which returns true when the coach submits it.
 fn framed(title: Str, notice: Notice?, body: fn() -> Bool) -> Outcome {
@@ -62,4 +76,52 @@ fn player_form(title: Str, edit form: PlayerForm, notice: Notice?) -> Outcome {
     if field("Name", edit form.name, "") { ui.focus("Class") }
     field("Class", edit form.class, "such as 2.5")
   })
+}
+
+fn offer_list(plan: Plan, from: Lineup, edit offers: Offers) -> Outcome {
+  var draft: Lineup? = none
+  outcome = framed(move_title(plan, offers.move), none, () => {
+    if offers.over_limit is some(four) {
+      excess = points.text(plan.half_points(four) - plan.limit_half_points)
+      ui.label("That swap alone is {excess} over the limit.", style: Style { color: :red })
+      if ui.is_pressed(:char('d'), help: "swap anyway, as a draft") { draft = four }
+    }
+
+    if offers.lineups.is_empty() {
+      ui.label("No change of one or two players does this within the limit.")
+      return false
+    }
+
+    offer_table(plan, from, edit offers)
+    ui.is_pressed(:enter, help: "substitute")
+  })
+
+  if draft is some(four) { :drafted(four) } else { outcome }
+}
+
+fn offer_table(plan: Plan, from: Lineup, edit offers: Offers) {
+  count = offers.lineups.size
+  height: ui.Length = :fixed(min(count, max_offer_rows) + 1)
+  offers.selected = ui.table_list(
+    "offers",
+    offer_columns,
+    count,
+    offers.selected,
+    height: height,
+    (row, column) => {
+      four = offers.lineups[row]
+      match column {
+        0 => ui.label(wording.players_only_in(plan, from, four, names_width))
+        1 => ui.label(wording.players_only_in(plan, four, from, names_width))
+        else => ui.label(points.text(plan.half_points(four)), align: :right)
+      }
+    },
+  )
+}
+
+fn move_title(plan: Plan, move: Move) -> Text {
+  var parts = List<Text>()
+  if move.off is some(off) { parts.push("{plan.players[off].label()} off") }
+  if move.on is some(on) { parts.push("{plan.players[on].label()} on") }
+  parts.join(", ")
 }

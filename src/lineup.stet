@@ -70,3 +70,8 @@ pub fn changes(from: Lineup, to: Lineup) -> Int {
 pub fn newcomer(from: Lineup, player: Int) -> Int {
   if plays(from, player) { 0 } else { 1 }
 }
+
+// The players who are in `four` and not in `other`.
+pub fn only_in(four: Lineup, other: Lineup) -> List<Size> {
+  four.filter(player => not plays(other, player))
+}

@@ -1,5 +1,7 @@
 // Phrases that more than one screen uses.
+import unicode
 import ./clock
+import ./lineup { Lineup }
 import ./plan { Plan }
 import ./points
 
@@ -20,4 +22,12 @@ pub fn shift_heading(plan: Plan, at: Size) -> Text {
   total = points.text(plan.half_points(plan.shifts[at].lineup))
   limit = points.text(plan.limit_half_points)
   "Shift {at + 1}  {span}  {total} of {limit}  {status(plan, at).label}"
+}
+
+// Names the players who are in `four` and not in `other`, such as "#1 Ann, #5 Ed". Names are cut
+// short to fit `width`, so that one long name can't hide the next player.
+pub fn players_only_in(plan: Plan, four: Lineup, other: Lineup, width: Int? = none) -> Text {
+  labels = lineup.only_in(four, other).map(player => plan.players[player].label())
+  columns = width else return labels.join(", ")
+  labels.map(label => unicode.truncate(label, (columns + 2) / labels.size - 2)).join(", ")
 }

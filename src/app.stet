@@ -9,7 +9,12 @@ pub table Screen | key: Char | title: Str {
   squad          | '2'       | "Squad"
 }
 
-pub type Dialog = add_player(PlayerForm) | limit(Text) | offers(Offers)
+pub type Dialog =
+  | add_player(PlayerForm)
+  | limit(Text)
+  | game_length(Text)
+  | shift_length(Text)
+  | offers(Offers)
 
 // Substitutions to choose from. `over_limit` is the plain swap that the coach tried, if any.
 pub data Offers {
@@ -61,9 +66,16 @@ fn App.change(edit self, make: fn(edit Plan) fails Refusal | Mistake) -> Bool {
   }
 
   @plan = changed
+  @move_cursor(0, 0)  // Its player or its shift may have gone.
   @held = none
   @dialog = none
   true
+}
+
+// The same, for a change to the cursor's shift.
+fn App.change_shift(edit self, make: fn(edit Plan, Size) fails Refusal | Mistake) {
+  at = @shift
+  _ = @change((edit next) => make(edit next, at))
 }
 
 // The same, for a change that can put approved lineups over the limit.
@@ -88,6 +100,9 @@ fn explain(refusal: Refusal) -> Text {
   match refusal {
     :shirt_taken(wearer) => "{wearer.name} already wears {wearer.shirt}."
     :over_limit => "That lineup is over the limit, so it can't be approved."
+    :only_shift => "The only shift has to last the whole game."
+    :too_short => "A shift has to last at least a second."
+    :no_time_in(shift) => "That would leave no time for shift {shift + 1}."
   }
 }
 
@@ -98,20 +113,38 @@ pub fn App.submit(edit self) {
       @player = @plan.players.size - 1
     }
     :limit(typed) => @change_points((edit next) => next.set_limit(forms.read_points(typed)))
+    :game_length(typed) => @set_game_length(typed)
+    :shift_length(typed) =>
+      @change_shift((edit next, at) => next.resize_shift(at, forms.read_seconds(typed)))
     :offers(offers) => if offers.lineups.get(offers.selected) is some(four) { @set_lineup(four) }
   }
 }
 
 pub fn App.toggle_approval(edit self) {
-  at = @shift
-  _ = @change((edit next) => {
+  @change_shift((edit next, at) => {
     if next.shifts[at].is_approved { next.withdraw_approval(at) } else { next.approve(at) }
   })
 }
 
 pub fn App.set_lineup(edit self, four: Lineup) {
-  at = @shift
-  _ = @change((edit next) => next.set_lineup(at, four))
+  @change_shift((edit next, at) => next.set_lineup(at, four))
+}
+
+pub fn App.split_shift(edit self) { @change_shift((edit next, at) => next.split_shift(at)) }
+
+pub fn App.remove_shift(edit self) { @change_shift((edit next, at) => next.remove_shift(at)) }
+
+pub fn App.lengthen_shift(edit self, seconds: Int) {
+  @change_shift((edit next, at) => next.resize_shift(at, next.shifts[at].seconds + seconds))
+}
+
+fn App.set_game_length(edit self, typed: Str) {
+  before = @plan.shifts.size
+  _ = @change((edit next) => next.set_game_minutes(forms.read_game_minutes(typed)))
+  dropped = before - @plan.shifts.size
+  if dropped > 0 {
+    @warn("Dropped {dropped.with_noun("shift", "shifts")} from the end.")
+  }
 }
 
 // Returns who goes off and who comes on if this player is swapped with the held one. That takes one

@@ -9,6 +9,7 @@ import ./plan { Plan }
 import ./points
 import ./wording { Status }
 
+const step_seconds = 30
 const header_rows = 2
 const footer_rows = 2
 const min_name_width = 10
@@ -44,6 +45,11 @@ fn handle_keys(edit state: App) {
 
   if ui.is_pressed(:enter, help: "substitutions") { state.suggest() }
   if ui.is_pressed(:char('a'), help: "approve") { state.toggle_approval() }
+  if ui.is_pressed(:char('s'), help: "split") { state.split_shift() }
+  if ui.is_pressed(:char('x')) { state.remove_shift() }
+  if ui.is_pressed(:char('t')) { state.dialog = :shift_length("") }
+  if ui.is_pressed(:char('+')) or ui.is_pressed(:char('=')) { state.lengthen_shift(step_seconds) }
+  if ui.is_pressed(:char('-')) { state.lengthen_shift(-step_seconds) }
 }
 
 fn shift_details(state: App) {

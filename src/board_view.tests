@@ -75,3 +75,19 @@ test "Enter lists the ways to move a player, or says that there are none" {
   coach = Driver(plan_with([4, 4, 4, 4, 7]))
   expect coach.press("jjjj\r\r").contains("No change of one or two players")
 }
+
+test "shifts are split, timed and removed" {
+  var coach = Driver(club())
+  expect shows(coach.press("s"), "Starts 0:00 4:00 8:00 16:00 24:00")
+  expect shows(coach.press("++-"), "Starts 0:00 4:30 8:00 16:00 24:00")
+  expect coach.press("t8\r").contains("no time for shift 2")
+  expect shows(coach.press("\x152:40\r"), "Starts 0:00 2:40 8:00 16:00 24:00")
+  expect shows(coach.press("llllx"), "Shift 4 16:00-32:00")
+}
+
+test "a shorter game says what it dropped" {
+  var coach = Driver(club())
+  expect coach.press("lllG{each("0", "1000", "20:30")}\r").contains("1 to 999 whole minutes")
+  screen = coach.press("\x1512\r")
+  expect screen.contains("Dropped 2 shifts") and shows(screen, "Shift 2 8:00-12:00")
+}

@@ -6,4 +6,15 @@ pub fn text(seconds: Int) -> Text {
   "{seconds / 60}:{(seconds % 60).zero_pad(2)}"
 }
 
+// Reads whole minutes, such as "4", or minutes and seconds, such as "4:30".
+pub fn parse(typed: Str) -> Int? {
+  (before, after) = typed.trim().cut(':')
+  minutes = try u32.of(try before.parse_digits(10))
+  digits = after else "00"
+  seconds = try digits.parse_digits(10)
+  if digits.size == 2 and seconds < 60 { 60 * Int(minutes) + Int(seconds) } else { none }
+}
+
+expect parse("4") == 240 and parse(" 4:30 ") == 270 and parse("0:01") == 1
+expect parse(each("", ":30", "4:", "4:5", "4:60", "4.5", "-4", "1:00:00", "99999999999")) is none
 expect text(0) == "0:00" and text(65) == "1:05" and text(7680) == "128:00"

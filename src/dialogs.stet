@@ -2,6 +2,7 @@
 import extra/term_ui as ui
 import extra/tui { Style }
 import ./app { App, Notice, Offers }
+import ./clock
 import ./forms { PlayerForm }
 import ./lineup { Lineup }
 import ./plan { Plan }
@@ -25,6 +26,12 @@ pub fn show(edit state: App) {
     :add_player(form) => player_form("New player", edit form, state.notice)
     :limit(typed) => framed("Limit for the four on court", state.notice, () => {
       field("Points", edit typed, points.text(state.plan.limit_half_points))
+    })
+    :game_length(typed) => framed("Length of the game", state.notice, () => {
+      field("Minutes", edit typed, "{state.plan.game_minutes}")
+    })
+    :shift_length(typed) => framed("Length of shift {state.shift + 1}", state.notice, () => {
+      field("Time", edit typed, clock.text(state.plan.shifts[state.shift].seconds))
     })
     :offers(offers) => offer_list(state.plan, state.plan.shifts[state.shift].lineup, edit offers)
   }

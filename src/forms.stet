@@ -1,5 +1,7 @@
 // What the coach types into a dialog, and how it's read.
 import unicode
+import ./clock
+import ./plan { GameMinutes }
 import ./player { Name, Player, Shirt }
 import ./points { HalfPoints }
 
@@ -7,6 +9,8 @@ pub table Mistake | message: Str {
   bad_shirt       | "A shirt number is from 0 to 99."
   bad_name        | "Type the player's name."
   bad_points      | "Points go in halves, such as 2 or 2.5, up to 99.5."
+  bad_time        | "Type minutes, or minutes and seconds, such as 4 or 4:30."
+  bad_game        | "A game is from 1 to 999 whole minutes."
 }
 
 pub data PlayerForm { shirt: Text = "", name: Text = "", class: Text = "" }
@@ -21,3 +25,11 @@ pub fn PlayerForm.read(self) -> Player {
 }
 
 pub fn read_points(typed: Str) -> HalfPoints { points.parse(typed) else fail Mistake.bad_points }
+
+pub fn read_seconds(typed: Str) -> Int { clock.parse(typed) else fail Mistake.bad_time }
+
+pub fn read_game_minutes(typed: Str) -> GameMinutes {
+  seconds = clock.parse(typed) else fail Mistake.bad_game
+  if seconds % 60 != 0 { fail Mistake.bad_game }
+  GameMinutes.of(seconds / 60) else fail Mistake.bad_game
+}

@@ -28,7 +28,12 @@ pub type Plan {
     "the shifts don't add up to the game's length"
 
 // Why a change wasn't made.
-pub type Refusal = shirt_taken(Player) | over_limit
+pub type Refusal =
+  | shirt_taken(Player)
+  | over_limit
+  | only_shift
+  | too_short
+  | no_time_in(shift: Size)
 
 spec fn shirts_differ(players: [Player]) -> Bool {
   every i in 0..players.size {
@@ -88,6 +93,62 @@ pub fn Plan.set_lineup(edit self, at: Size, four: Lineup) {
   if four != @shifts[at].lineup {
     @shifts[at] = Shift { seconds: @shifts[at].seconds, lineup: four }
   }
+}
+
+// Makes two shifts of one, with the same lineup. The first gets any odd second.
+pub fn Plan.split_shift(edit self, at: Size) {
+  require at < @shifts.size
+
+  shift = @shifts[at]
+  if shift.seconds < 2 { fail Refusal.too_short }
+  second_half = shift.seconds / 2
+  @shifts[at].seconds = shift.seconds - second_half
+  @shifts.insert(at + 1, Shift { ..shift, seconds: second_half })
+}
+
+// The shift's time goes to the one before it, or to the next if it's the first.
+pub fn Plan.remove_shift(edit self, at: Size) {
+  require at < @shifts.size
+
+  if @shifts.size == 1 { fail Refusal.only_shift }
+  removed = @shifts.remove(at)
+  @shifts[max(at - 1, 0)].seconds += removed.seconds
+}
+
+// The next shift makes up the difference, or the one before if this is the last.
+pub fn Plan.resize_shift(edit self, at: Size, seconds: Int) {
+  require at < @shifts.size
+
+  if @shifts.size == 1 { fail Refusal.only_shift }
+  neighbor = if at + 1 < @shifts.size { at + 1 } else { at - 1 }
+  both = @shifts[at].seconds + @shifts[neighbor].seconds
+  if seconds < 1 { fail Refusal.too_short }
+  if seconds >= both { fail Refusal.no_time_in(neighbor) }
+  @shifts[at].seconds = seconds
+  @shifts[neighbor].seconds = both - seconds
+}
+
+// Drops any shifts that would start after the game has ended, and has the last one end with it.
+pub fn Plan.set_game_minutes(edit self, minutes: GameMinutes) {
+  claim @game_minutes == minutes
+
+  @shifts = fitted(@shifts, 60 * minutes)
+  @game_minutes = minutes
+}
+
+fn fitted(shifts: [Shift], game_seconds: ShiftSeconds) -> List<Shift> {
+  var kept = List<Shift>(), left = game_seconds
+  for at, shift in shifts {
+    if shift.seconds >= left or at == shifts.size - 1 {
+      kept.push(Shift { ..shift, seconds: left })
+      break
+    }
+
+    kept.push(shift)
+    left -= shift.seconds
+  }
+
+  kept
 }
 
 pub fn Plan.set_limit(edit self, half_points: HalfPoints) {

@@ -36,3 +36,47 @@ test "a lower limit withdraws only the approvals that are over it, and for good"
   plan.set_limit(16)
   expect plan.approvals() == [false, true, false, false]
 }
+
+fn Plan.lengths(self) -> List<Int> { @shifts.map(shift => shift.seconds) }
+
+test "a shift splits into halves that keep its approval, down to a second" {
+  var plan = club()
+  plan.approve(0)
+  plan.resize_shift(0, 3)
+  plan.split_shift(0)
+  expect plan.lengths() == [2, 1, 957, 480, 480]
+  expect plan.approvals() == [true, true, false, false, false]
+  expect plan.split_shift(1) fails :too_short
+}
+
+test "a removed shift's time goes to its neighbor" {
+  var plan = club()
+  plan.remove_shift(2)
+  expect plan.lengths() == [480, 960, 480]
+  plan.remove_shift(0)
+  expect plan.lengths() == [1440, 480]
+  plan.remove_shift(1)
+  expect plan.remove_shift(0) fails :only_shift
+  expect plan.resize_shift(0, 60) fails :only_shift
+}
+
+test "a shift trades time with its neighbor, and leaves both at least a second" {
+  var plan = club()
+  plan.resize_shift(0, 959)
+  plan.resize_shift(3, 60)
+  expect plan.lengths() == [959, 1, 900, 60]
+  expect plan.resize_shift(0, 960) fails :no_time_in(1)
+  expect plan.resize_shift(0, 0) fails :too_short
+}
+
+test "a new game length stretches the last shift, or cuts the plan off" {
+  (minutes, lengths) = each<(GameMinutes, List<Int>)>(
+    (35, [480, 480, 480, 660]),
+    (24, [480, 480, 480]),
+    (9, [480, 60]),
+    (1, [60]),
+  )
+  var plan = club()
+  plan.set_game_minutes(minutes)
+  expect plan.lengths() == lengths
+}

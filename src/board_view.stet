@@ -8,12 +8,14 @@ import ./lineup { plays, swapped }
 import ./plan { Plan }
 import ./points
 import ./wording { Status }
+import ./workload
 
 const step_seconds = 30
 const header_rows = 2
 const footer_rows = 2
 const min_name_width = 10
 const shirt_and_class_width = "99  99.5 ".size
+const workload_width = " 999:59  off 99:59".size
 const muted = Style { dim: true }
 
 table status_color(status: Status) -> Color {
@@ -72,7 +74,7 @@ fn window(count: Size, room: Int, cursor: Size) -> Window {
 fn lay_out(state: App, frame: Frame) -> Layout {
   plan = state.plan
   shift_width = max(clock.text(60 * plan.game_minutes).size, "draft".size) + 1
-  room = frame.columns - shirt_and_class_width - "]".size
+  room = frame.columns - shirt_and_class_width - workload_width
   longest = plan.players.map(player => unicode.display_width(player.name)).max() else 0
   name_width = max(min(longest, room - plan.shifts.size * shift_width), min_name_width)
   Layout {
@@ -97,6 +99,29 @@ fn draw_grid(edit frame: Frame, state: App) {
   }
 
   for at in layout.shifts.first..layout.shifts.end { draw_shift(edit frame, state, layout, at) }
+  draw_workload(edit frame, state, layout)
+}
+
+// Each player's minutes, and how long they'll have been on or off when the cursor's shift starts.
+fn draw_workload(edit frame: Frame, state: App, layout: Layout) {
+  column = layout.shift_column(layout.shifts.end) + 1
+  played = workload.seconds_played(state.plan)
+  frame.put(column, 0, "  Game  Before", muted)
+  frame.put(column, 1, "  mins  shift {state.shift + 1}", muted)
+  for player in layout.players.first..layout.players.end {
+    row = layout.player_row(player)
+    frame.put(column, row, clock.text(played[player]).pad_start(6), Style {})
+    spell = workload.spell_before(state.plan, state.shift, player) else continue
+    text = (if spell.is_on_court { "on " } else { "off" }) + clock.text(spell.seconds).pad_start(6)
+    frame.put(column + 8, row, text, Style { dim: not spell.is_on_court })
+  }
+
+  frame.put(
+    column,
+    layout.player_row(layout.players.end),
+    clock.text(played.sum()).pad_start(6),
+    muted,
+  )
 }
 
 // Names the rows above and below the players, and says what has been scrolled out of sight.

@@ -91,3 +91,11 @@ test "a shorter game says what it dropped" {
   screen = coach.press("\x1512\r")
   expect screen.contains("Dropped 2 shifts") and shows(screen, "Shift 2 8:00-12:00")
 }
+
+test "the board shows minutes, and rest before the cursor's shift" {
+  var coach = Driver(club())
+  screen = coach.press("l jjjj l")
+  expect shows(screen, "1 Ann 3.5 ■■■ · ■■■ ■■■ 24:00 off 8:00")
+  expect shows(screen, "2 Bo 2.0 ■■■ ■■■ ■■■ ■■■ 32:00 on 16:00")
+  expect shows(screen, "Points 8.0 7.5 8.0 8.0 128:00")
+}

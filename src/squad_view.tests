@@ -1,5 +1,6 @@
 import ./driver { Driver, escape, shows }
 import ./plan { Plan }
+import ./samples { club }
 
 test "a player is added" {
   var coach = Driver(Plan.new())
@@ -19,4 +20,14 @@ test "a mistake leaves the form open, to be corrected" {
   _ = coach.press("n7\rAnn\r2\r")
   expect coach.press(keys).contains(message) and coach.state.dialog is not none
   expect not coach.press(escape).contains(message) and coach.state.plan.players.size == 1
+}
+
+test "the squad shows minutes, runs, rest and time with the selected player" {
+  var coach = Driver(club())
+  screen = coach.press("l jjjj 2kkk")
+  expect shows(screen, "1 Ann 3.5 24:00 16:00 8:00") and shows(screen, "8 Hal 1.0 0:00 - -")
+  expect shows(screen, "#3 Cy 32:00")
+    and shows(screen, "#1 Ann 24:00")
+    and shows(screen, "#5 Ed 8:00")
+  expect screen.contains("Minutes total 128:00, four times 32:00")
 }

@@ -11,6 +11,7 @@ pub table Screen | key: Char | title: Str {
 
 pub type Dialog =
   | add_player(PlayerForm)
+  | edit_player(PlayerForm)
   | limit(Text)
   | game_length(Text)
   | shift_length(Text)
@@ -99,6 +100,8 @@ fn App.warn(edit self, text: Str) { @notice = Notice { text, is_problem: true } 
 fn explain(refusal: Refusal) -> Text {
   match refusal {
     :shirt_taken(wearer) => "{wearer.name} already wears {wearer.shirt}."
+    :still_plays(shift) =>
+      "That player is in shift {shift + 1}. Swap them out of every shift first."
     :over_limit => "That lineup is over the limit, so it can't be approved."
     :only_shift => "The only shift has to last the whole game."
     :too_short => "A shift has to last at least a second."
@@ -112,12 +115,21 @@ pub fn App.submit(edit self) {
     :add_player(form) => if @change((edit next) => next.add_player(form.read())) {
       @player = @plan.players.size - 1
     }
+    :edit_player(form) => {
+      at = @player
+      @change_points((edit next) => next.update_player(at, form.read()))
+    }
     :limit(typed) => @change_points((edit next) => next.set_limit(forms.read_points(typed)))
     :game_length(typed) => @set_game_length(typed)
     :shift_length(typed) =>
       @change_shift((edit next, at) => next.resize_shift(at, forms.read_seconds(typed)))
     :offers(offers) => if offers.lineups.get(offers.selected) is some(four) { @set_lineup(four) }
   }
+}
+
+pub fn App.remove_player(edit self) {
+  at = @player
+  _ = @change((edit next) => next.remove_player(at))
 }
 
 pub fn App.toggle_approval(edit self) {

@@ -24,6 +24,7 @@ pub fn show(edit state: App) {
   edit dialog = state.dialog else return
   outcome = match edit dialog {
     :add_player(form) => player_form("New player", edit form, state.notice)
+    :edit_player(form) => player_form("Edit player", edit form, state.notice)
     :limit(typed) => framed("Limit for the four on court", state.notice, () => {
       field("Points", edit typed, points.text(state.plan.limit_half_points))
     })

@@ -15,6 +15,10 @@ pub table Mistake | message: Str {
 
 pub data PlayerForm { shirt: Text = "", name: Text = "", class: Text = "" }
 
+pub fn PlayerForm.of(player: Player) -> PlayerForm {
+  PlayerForm { shirt: "{player.shirt}", name: player.name, class: points.text(player.half_points) }
+}
+
 pub fn PlayerForm.read(self) -> Player {
   number = @shirt.trim().to_int() else fail Mistake.bad_shirt
   Player {

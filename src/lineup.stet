@@ -1,4 +1,5 @@
 // The four on court.
+import arrays
 import ./player { Player }
 
 // Four positions in the list of players. They're kept in order, so they all differ, and there's
@@ -74,4 +75,11 @@ pub fn newcomer(from: Lineup, player: Int) -> Int {
 // The players who are in `four` and not in `other`.
 pub fn only_in(four: Lineup, other: Lineup) -> List<Size> {
   four.filter(player => not plays(other, player))
+}
+
+// Returns the same four people, once somebody else has been removed from the list of players.
+pub fn renumbered(four: Lineup, removed: Size) -> Lineup {
+  require not plays(four, removed)
+
+  arrays.map(four, player => if player > removed { player - 1 } else { player })
 }

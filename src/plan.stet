@@ -1,5 +1,5 @@
 // The plan for one game. Only this module can change it, so its claims hold everywhere.
-import ./lineup { Lineup, first_four, fits, is_legal }
+import ./lineup { Lineup, first_four, fits, is_legal, plays }
 import ./player { Player }
 import ./points { HalfPoints }
 
@@ -30,6 +30,7 @@ pub type Plan {
 // Why a change wasn't made.
 pub type Refusal =
   | shirt_taken(Player)
+  | still_plays(shift: Size)
   | over_limit
   | only_shift
   | too_short
@@ -64,6 +65,48 @@ pub fn Plan.add_player(edit self, player: Player) {
     quarter = Shift { seconds: @game_minutes * 15, lineup: first_four }
     @shifts = [quarter, quarter, quarter, quarter]
   }
+}
+
+pub fn Plan.update_player(edit self, at: Size, player: Player) {
+  require at < @players.size
+
+  claim fails == any i, other in old @players { i != at and other.shirt == player.shirt }
+  claim if succeeds {
+    @players == (old @players).with_item_at(at, player)
+      and is_rechecked(old @shifts, @shifts, @players, @limit_half_points)
+  } else {
+    self == old self
+  }
+
+  if @players.find_where(other => other.shirt == player.shirt) is some(wearer) and wearer != at {
+    fail Refusal.shirt_taken(@players[wearer])
+  }
+
+  @players[at] = player
+  @shifts = rechecked(@shifts, @players, @limit_half_points)
+}
+
+// Only a player who's in no shift can be removed, so no lineup is left short.
+pub fn Plan.remove_player(edit self, at: Size) {
+  require at < @players.size
+
+  claim fails == (old @shifts).any(shift => shift.lineup.has(at))
+  claim if succeeds { @players == (old @players).without(at) } else { self == old self }
+
+  // The same people play each shift, though their positions in the list may have changed.
+  claim @shifts.size == old @shifts.size
+  claim every i, shift in @shifts {
+    every slot in 0..4 {
+      @players[shift.lineup[slot]] == (old @players)[(old @shifts)[i].lineup[slot]]
+    }
+  }
+
+  if @shifts.find_where(shift => plays(shift.lineup, at)) is some(shift) {
+    fail Refusal.still_plays(shift)
+  }
+
+  _ = @players.remove(at)
+  @shifts = @shifts.map(shift => Shift { ..shift, lineup: lineup.renumbered(shift.lineup, at) })
 }
 
 pub fn Plan.approve(edit self, at: Size) {

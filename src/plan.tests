@@ -80,3 +80,23 @@ test "a new game length stretches the last shift, or cuts the plan off" {
   plan.set_game_minutes(minutes)
   expect plan.lengths() == lengths
 }
+
+test "a higher class withdraws the approvals that it puts over the limit" {
+  var plan = club()
+  plan.set_lineup(1, [1, 2, 3, 4])
+  plan.approve(0)
+  plan.approve(1)
+  plan.update_player(3, Player { ..plan.players[3], half_points: 2 })
+  expect plan.approvals() == [false, true, false, false]
+  expect plan.update_player(3, Player { ..plan.players[3], shirt: 1 }) fails :shirt_taken(_)
+}
+
+test "removing a player leaves the same people in each shift" {
+  var plan = club()
+  plan.set_lineup(1, [1, 2, 3, 6])
+  plan.approve(1)
+  expect plan.remove_player(6) fails :still_plays(1)
+  plan.remove_player(4)
+  expect plan.shifts[1].lineup.map(player => plan.players[player].name) == ["Bo", "Cy", "Di", "Gus"]
+  expect plan.shifts[1].is_approved
+}

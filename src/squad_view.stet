@@ -28,6 +28,11 @@ pub fn show(edit state: App) {
     ui.panel("On court with", width: :percent(30), () => teammates(state.plan, state.player))
   })
 
+  if ui.is_pressed(:enter, help: "edit") {
+    state.dialog = :edit_player(PlayerForm.of(state.plan.players[state.player]))
+  }
+
+  if ui.is_pressed(:char('x'), help: "remove") { state.remove_player() }
   if ui.is_pressed(:char('k')) { state.move_cursor(-1, 0) }
   if ui.is_pressed(:char('j')) { state.move_cursor(1, 0) }
 }

@@ -31,3 +31,15 @@ test "the squad shows minutes, runs, rest and time with the selected player" {
     and shows(screen, "#5 Ed 8:00")
   expect screen.contains("Minutes total 128:00, four times 32:00")
 }
+
+test "a player is reclassified, and the coach is told what that withdrew" {
+  var coach = Driver(club())
+  screen = coach.press("a2jjj\r\r\r\x151\r")
+  expect shows(screen, "4 Di 1.0") and screen.contains("No longer approved: shift 1.")
+}
+
+test "only a player who's in no shift is removed" {
+  var coach = Driver(club())
+  expect coach.press("2x").contains("That player is in shift 1.")
+  expect not coach.press("jjjjjjjx").contains("Hal") and coach.state.player == 6
+}

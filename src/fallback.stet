@@ -1,0 +1,89 @@
+// What to do when a player has to come off.
+import ./lineup { Lineup, changes, is_legal, newcomer, plays, replaced_count }
+import ./plan { Plan }
+import ./workload
+
+// Returns the lineup within the limit that does without `lost` and changes the fewest players. Ties
+// go to the most points, then to the four with the fewest minutes, and then by the order of the
+// squad.
+pub fn find(plan: Plan, from: Lineup, lost: Size) -> Lineup? {
+  claim if result is none {
+    every other: Lineup { not does_without(plan, lost, other) }
+  }
+
+  claim if result is some(found) {
+    does_without(plan, lost, found) and every other: Lineup {
+      if does_without(plan, lost, other) {
+        replaced_count(from, found) <= replaced_count(from, other)
+      }
+    }
+  }
+
+  size = plan.players.size
+  played = workload.seconds_played(plan)
+  var best: Candidate? = none
+  for a in 0..size {
+    invariant is_best_so_far(plan, from, lost, best, (a, 0, 0, 0))
+
+    for b in a + 1..size {
+      invariant is_best_so_far(plan, from, lost, best, (a, b, 0, 0))
+
+      for c in b + 1..size {
+        invariant is_best_so_far(plan, from, lost, best, (a, b, c, 0))
+
+        if is_hopeless(plan, from, best, a, b, c) { continue }
+        for d in c + 1..size {
+          invariant is_best_so_far(plan, from, lost, best, (a, b, c, d))
+
+          four: Lineup = [a, b, c, d]
+          if plays(four, lost) or not plan.fits(four) { continue }
+          rank = (
+            changes(from, four),
+            -plan.half_points(four),
+            played[a] + played[b] + played[c] + played[d],
+          )
+          if best is some(leader) and leader.rank <= rank { continue }
+          best = Candidate { lineup: four, rank }
+        }
+      }
+    }
+  }
+
+  best?.lineup
+}
+
+spec fn does_without(plan: Plan, lost: Size, four: Lineup) -> Bool {
+  is_legal(four, plan.players, plan.limit_half_points) and not four.has(lost)
+}
+
+// A lower rank is better, and it begins with the number of changes.
+data Candidate { lineup: Lineup, rank: (Int, Int, Int) }
+
+// Says whether these three are already over the limit, or need more changes than the best lineup.
+fn is_hopeless(plan: Plan, from: Lineup, best: Candidate?, a: Size, b: Size, c: Size) -> Bool {
+  half_points =
+    plan.players[a].half_points + plan.players[b].half_points + plan.players[c].half_points
+  newcomers = newcomer(from, a) + newcomer(from, b) + newcomer(from, c)
+  half_points > plan.limit_half_points or (best is some(leader) and newcomers > leader.rank.0)
+}
+
+// No lineup that the search has passed on its way to `next` needs fewer changes than `best`.
+spec fn is_best_so_far(
+  plan: Plan,
+  from: Lineup,
+  lost: Size,
+  best: Candidate?,
+  next: (Int, Int, Int, Int),
+) -> Bool {
+  if best is some(leader)
+      and not (does_without(plan, lost, leader.lineup)
+        and leader.rank.0 == changes(from, leader.lineup)) {
+    return false
+  }
+
+  every other: Lineup {
+    if (other[0], other[1], other[2], other[3]) < next and does_without(plan, lost, other) {
+      best is some(leader) and leader.rank.0 <= changes(from, other)
+    }
+  }
+}

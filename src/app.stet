@@ -7,6 +7,7 @@ import ./substitutions { Move }
 pub table Screen | key: Char | title: Str {
   board          | '1'       | "Board"
   squad          | '2'       | "Squad"
+  card           | '3'       | "Bench card"
 }
 
 pub type Dialog =

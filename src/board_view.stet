@@ -3,6 +3,7 @@ import unicode
 import extra/term_ui as ui
 import extra/tui { Color, Frame, Style }
 import ./app { App }
+import ./card
 import ./clock
 import ./lineup { plays, swapped }
 import ./plan { Plan }
@@ -57,6 +58,9 @@ fn handle_keys(edit state: App) {
 fn shift_details(state: App) {
   color = status_color(wording.status(state.plan, state.shift))
   ui.label(wording.shift_heading(state.plan, state.shift), style: Style { color, bold: true })
+  ui.with_size(height: :fixed(4), (columns, _) => {
+    for line in card.fallback_lines(state.plan, state.lineup(), columns) { ui.label(line) }
+  })
 }
 
 // The players and shifts that there's room for, and how wide to draw them.

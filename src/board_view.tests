@@ -99,3 +99,10 @@ test "the board shows minutes, and rest before the cursor's shift" {
   expect shows(screen, "2 Bo 2.0 ■■■ ■■■ ■■■ ■■■ 32:00 on 16:00")
   expect shows(screen, "Points 8.0 7.5 8.0 8.0 128:00")
 }
+
+test "twelve players and the fallbacks for the cursor's shift fit on a standard terminal" {
+  var coach = Driver(plan_with([7, 4, 4, 1, 6, 5, 3, 2, 7, 7, 7, 7]))
+  screen = coach.press("")
+  expect shows(screen, "1 Ann 3.5") and shows(screen, "12 Lou 3.5")
+  expect shows(screen, "Lose #4 Di on #7 Gus, #8 Hal; also off #3 Cy (8.0)")
+}

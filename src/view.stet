@@ -3,6 +3,7 @@ import extra/term_ui as ui
 import extra/tui { Style }
 import ./app { App, Screen }
 import ./board_view
+import ./card_view
 import ./clock
 import ./dialogs
 import ./points
@@ -20,6 +21,7 @@ pub fn show(edit state: App) {
   match state.screen {
     :board => board_view.show(edit state)
     :squad => squad_view.show(edit state)
+    :card => card_view.show(state.plan)
   }
 
   if state.dialog is none { dialogs.notice_line(state.notice) } else { ui.label("") }

@@ -39,6 +39,8 @@ pub data App {
   held: Size? = none,
   dialog: Dialog? = none,
   notice: Notice? = none,
+  // This is shown for as long as the plan can't be saved.
+  save_problem: Text? = none,
 }
 
 pub fn App.new(take plan: Plan) -> App {

@@ -1,26 +1,50 @@
-// four-on-court
+// four-on-court FILE [--card]
 //
-// A rotation board for wheelchair rugby.
+// A rotation board for wheelchair rugby. The plan is saved in FILE after every change.
 import cli
 import io
+import json
 import screen_io { ScreenIo }
 import terminal
 import extra/term_ui as ui
 import ./app { App }
-import ./plan { Plan }
+import ./card
+import ./plan_file { PlanFile }
 import ./view
 
-// Plans wheelchair rugby lineups that stay within the classification limit.
-data Options is cli.Cli {}
+// Plans wheelchair rugby lineups that stay within the classification limit, and keeps them in FILE.
+data Options {
+  file: cli.File,
+  card: Bool,  // print the bench card and exit
+}
+
+Options is cli.Cli { file as "FILE" }
 
 // How long the program has to finish after a signal such as SIGTERM.
 const time_to_stop = 5s
+const retry_interval = 2s
+
+type State { app: App, file: PlanFile }
+
+// The coach can keep working after a failure, while the save is tried again on a timer.
+fn autosave(edit state: State) {
+  if state.app.save_problem is not none and not ui.every("retry", retry_interval) { return }
+  state.file.save(state.app.plan) catch e {
+    state.app.save_problem = "Not saved: {e}"
+    return
+  }
+
+  state.app.save_problem = none
+}
 
 // Takes over the terminal, runs the view until it ends, and then puts the terminal back.
-fn run_on_screen(edit app: App) -> ui.Ending {
+fn run_on_screen(edit state: State) -> ui.Ending {
+  // Esc and a quick second key are two keys here, since nothing uses Alt.
+  options = ui.Options { uses_alt: false }
   (ending, received) = terminal.full_screen(time_to_stop, screen => with ScreenIo = screen.io() {
-    ui.run(edit app, (edit draft, edit provider) => with ui.View = edit provider {
-      view.show(edit draft)
+    ui.run(edit state, options, (edit draft, edit provider) => with ui.View = edit provider {
+      view.show(edit draft.app)
+      autosave(edit draft)
     })
   })
 
@@ -29,16 +53,36 @@ fn run_on_screen(edit app: App) -> ui.Ending {
   ending
 }
 
-fn main() -> u8 {
-  _ = cli.read<Options>("four-on-court") catch e { return cli.report(e) }
-  var app = App.new(Plan.new())
-  ending = run_on_screen(edit app) catch e {
+fn run_board(path: Path) -> u8 {
+  (file, plan) = plan_file.open(path)
+  var state = State { app: App.new(plan), file }
+  ending = run_on_screen(edit state) catch e {
     return io.report(1, "four-on-court: can't use the terminal: {e}")
   }
 
-  // Save the user's work however it ended, but act on what they chose only after a quit.
+  state.file.save(state.app.plan) catch e {
+    Console.print(json.encode(state.app.plan))
+    return io.report(1, "four-on-court: can't save the plan, so it's printed above: {e}")
+  }
+
   match ending {
     :quit => 0
     :interrupted => 130  // as a shell reports Ctrl-C
+  }
+}
+
+fn print_card(path: Path) -> u8 {
+  io.write_stdout(card.text(plan_file.decode(io.read(path))))
+  0
+}
+
+fn main() -> u8 {
+  options = cli.read<Options>("four-on-court") catch e { return cli.report(e) }
+  path = options.file.path()
+  (if options.card { print_card(path) } else { run_board(path) }) catch e {
+    match e {
+      io.Error(problem) => io.report(1, "four-on-court: {problem}")
+      json.Error(problem) => io.report(1, "four-on-court: that file isn't a valid plan: {problem}")
+    }
   }
 }

@@ -1,38 +1,115 @@
-// These tests run the real main on a fake terminal. Time is simulated, so waiting takes no time.
-import sockets { FakeSignals }
-import system { FakeEnv, FakeLog, FakeStdin, FakeStdout }
-import unix { FakeTerminal }
+// These tests run the real main on a simulated machine, with a disk and terminals.
+import extra/tui
+import server/scenarios {
+  HostProcess, becomes_true, main_host, read_file, run_command, start_command, write_file,
+}
+import ./plan { Plan }
+import ./samples { club }
 
-with Env = FakeEnv.new(),
-  Log = FakeLog.new(),
-  Signals = FakeSignals.new(),
-  Stdin = FakeStdin { input: [], stays_open: true },
-  Stdout, Console = FakeStdout.new(),
-  Terminal = FakeTerminal.new()
-
-test "q quits, and the terminal is put back" {
-  // If the q were lost, the program would rightly keep running.
-  run_as_written()
-  Stdin.after(1s, "n7\rAnn\r2\r")
-  Stdin.after(2s, "q")
-  expect main() == 0 and Terminal.mode is :normal
-  expect Stdout.out.contains("Ann")
+fn screen(program: HostProcess) -> Text {
+  var pane = tui.Pane.new(80, 24, 0)
+  _ = pane.push(program.terminal_output().bytes)
+  pane.frame(0).text()
 }
 
-test "Ctrl-C isn't a success" {
-  run_as_written()
-  Stdin.after(1s, "\x03")
-  expect main() == 130
+// Types the keys, and waits for the screen to show the text.
+fn press(program: HostProcess, keys: Str, expected: Str) {
+  program.type_text(keys)
+  expect becomes_true(5s, () => screen(program).contains(expected))
 }
 
-test "the terminal is put back after SIGTERM" {
-  run_as_written()  // If the signal were lost, the program would rightly keep running.
-  Signals.after(1s, :term)
-  _ = main()
-  expect Terminal.mode is :normal and Signals.exit_signal == :term
+fn start() -> HostProcess {
+  program = start_command("plan.json", has_terminal: true)
+  press(program, "", "Four on Court")
+  program
 }
 
-test "it says so if there's no terminal" {
-  Terminal.attached = false
-  expect main() == 1 and Log.lines.any(line => line.contains("can't use the terminal"))
+fn saved_plan() -> Plan {
+  plan_file.decode(read_file("plan.json") else panic("nothing is saved"))
+}
+
+fn with_club_saved(scene: fn()) {
+  scenarios.run(main, autostart: false, () => {
+    write_file("plan.json", plan_file.encode(club()))
+    scene()
+  })
+}
+
+test "a new plan is saved, and is there the next time" with scenarios {
+  scenarios.run(main, autostart: false, () => {
+    first = start()
+    press(first, "n7\rAnn\r2\r", "2.0")
+    first.type_text("q")
+    expect first.wait_for_exit(1s) == 0
+    press(start(), "", "Ann")
+  })
+}
+
+test "a change that's on the screen survives however the program ends" with scenarios {
+  with_club_saved(() => {
+    program = start()
+    press(program, "a", "approved")
+    program.signal(each(:kill, :term, :hup))
+    expect saved_plan().shifts[0].is_approved
+  })
+}
+
+test "the terminal is put back after q or SIGTERM" with scenarios {
+  with_club_saved(() => {
+    program = start()
+    if each(true, false) { program.type_text("q") } else { program.signal(:term) }
+    expect becomes_true(1s, () => program.terminal_output().contains("\x1b[?1049l"))
+  })
+}
+
+test "Ctrl-C isn't a success" with scenarios {
+  with_club_saved(() => {
+    program = start()
+    program.type_text("a\x03")
+    expect program.wait_for_exit(1s) == 130 and saved_plan().shifts[0].is_approved
+  })
+}
+
+test "of two copies that change one plan at once, one saves and the other says that it can't"
+    with scenarios {
+  with_club_saved(() => {
+    copies = [start(), start()]
+    copies[0].type_text("L7\rq")
+    copies[1].type_text("L9\rq")
+    codes = copies.map(program => program.wait_for_exit(5s))
+    expect codes == [0, 1] or codes == [1, 0]
+    (limit, loser) = if codes[0] == 0 { (14, copies[1]) } else { (18, copies[0]) }
+    expect saved_plan().limit_half_points == limit
+    expect loser.terminal_output().contains("\"limit_half_points\":{32 - limit}")
+  })
+}
+
+test "a failed save is shown until a retry works" with scenarios {
+  with_club_saved(() => {
+    program = start()
+    main_host().edit_disk(disk => disk.free_bytes = 0)
+    press(program, "a", "Not saved")
+    expect saved_plan() == club()
+    main_host().edit_disk(disk => disk.free_bytes = 1 << 30)
+    expect becomes_true(5s, () => not screen(program).contains("Not saved"))
+    expect saved_plan().shifts[0].is_approved
+  })
+}
+
+test "a file that isn't a plan is left alone" with scenarios {
+  scenarios.run(main, autostart: false, () => {
+    write_file("plan.json", "shopping list")
+    program = start_command("plan.json", has_terminal: true)
+    expect program.wait_for_exit(1s) == 1 and read_file("plan.json") == "shopping list"
+  })
+}
+
+test "--card needs a file but no terminal, and the board needs a terminal" with scenarios {
+  with_club_saved(() => {
+    printed = run_command("plan.json --card")
+    expect printed.exit_code == 0 and printed.stdout == card.text(club())
+    expect run_command("other.json --card").exit_code == 1
+    board = run_command("plan.json")
+    expect board.exit_code == 1 and board.stderr.contains("can't use the terminal")
+  })
 }

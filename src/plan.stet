@@ -1,4 +1,5 @@
 // The plan for one game. Only this module can change it, so its claims hold everywhere.
+import json { Json }
 import ./lineup { Lineup, first_four, fits, is_legal, plays }
 import ./player { Player }
 import ./points { HalfPoints }
@@ -16,6 +17,7 @@ pub type Plan {
   pub readonly players: List<Player> = [],
   pub readonly shifts: List<Shift> = [],
 }
+  // allow(slow-guard): there are only 100 shirts, so a longer list soon has a repeat.
   claim shirts_differ(@players), "two players have the same shirt"
   claim every shift in @shifts { shift.lineup[3] < @players.size }, "a lineup has an unknown player"
   claim every shift in @shifts {
@@ -26,6 +28,8 @@ pub type Plan {
   // There are no shifts until there are four players to fill them.
   claim if @players.size >= 4 { @shifts.sum(shift => shift.seconds) == 60 * @game_minutes },
     "the shifts don't add up to the game's length"
+
+pub Plan is Json { is_saved = true }
 
 // Why a change wasn't made.
 pub type Refusal =

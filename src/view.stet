@@ -18,6 +18,10 @@ pub fn show(edit state: App) {
   })
 
   title_bar(state)
+  if state.save_problem is some(problem) {
+    ui.label(problem, style: Style { color: :red, reverse: true })
+  }
+
   match state.screen {
     :board => board_view.show(edit state)
     :squad => squad_view.show(edit state)

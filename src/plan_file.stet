@@ -1,0 +1,44 @@
+// The file that a plan is kept in.
+import file_changes
+import io
+import json
+import ./plan { Plan }
+
+pub type PlanFile {
+  path: Path,
+  // The plan that the file is known to hold. It's none after a failed save, which may have been
+  // written or not.
+  saved: Plan?,
+  // What this run last read or saved, and what it has tried to save since. Anything else in the
+  // file is someone else's work.
+  own_versions: List<List<u8>?>,
+}
+
+// A missing file is a new plan, and isn't created until that changes.
+pub fn open(path: Path) -> (PlanFile, Plan) {
+  contents = file_changes.snapshot(path).bytes
+  plan = if contents is some(bytes) { decode(bytes) } else { Plan.new() }
+  (PlanFile { path, saved: plan, own_versions: [contents] }, plan)
+}
+
+// This tests the plan's claims, so a file that was edited by hand can't break them.
+pub fn decode(bytes: [u8]) -> Plan { json.decode_saved<Plan>(bytes) }
+
+pub fn encode(plan: Plan) -> Text { json.pretty(json.encode(plan)) + "\n" }
+
+pub fn PlanFile.holds(self, plan: Plan) -> Bool { @saved is some(saved) and saved == plan }
+
+// Fails with `changed` rather than overwrite what someone else has saved.
+pub fn PlanFile.save(edit self, plan: Plan) {
+  if @holds(plan) { return }
+
+  seen = file_changes.snapshot(@path)
+  if not @own_versions.has(seen.bytes) { fail io.error(@path, :changed) }
+
+  bytes = encode(plan).into_bytes()
+  @saved = none
+  @own_versions = [seen.bytes, bytes]
+  seen.replace_if_unchanged(@path, bytes)
+  @saved = plan
+  @own_versions = [bytes]
+}

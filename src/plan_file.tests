@@ -1,0 +1,48 @@
+import sim
+import system { FakeDisk }
+import ./samples { club }
+
+with Fs, Disk, FileInfo, FileControl = FakeDisk.new()
+
+test "a plan reads back as it was saved" {
+  var plan = club()
+  plan.approve(1)
+  plan.split_shift(1)
+  expect decode(encode(plan)) == plan
+}
+
+test "a file that breaks a rule is refused" {
+  (from, to, message) = each(
+    (`"limit_half_points":16`, `"limit_half_points":15`, "an approved lineup is over the limit"),
+    (`"game_minutes":32`, `"game_minutes":33`, "don't add up"),
+    (`[0,1,2,3]`, `[0,1,2,8]`, "unknown player"),
+    (`[0,1,2,3]`, `[0,1,3,3]`, "must be four players"),
+    (`"shirt":2`, `"shirt":1`, "same shirt"),
+    (`"Ann"`, `"\u001b[2J"`, "control characters"),
+    (`"game_minutes"`, `"game_hours"`, "isn't known to this version"),
+  )
+  var plan = club()
+  plan.approve(0)
+  problem = {
+    _ = decode(json.encode(plan).replace(from, to))
+    ""
+  } catch e {
+    "{e}"
+  }
+
+  expect problem.contains(message)
+}
+
+test "once the disk works again, a failed save doesn't stop the next one" {
+  var file = open("plan.json").0, plan = club()
+  file.save(plan)
+  simulate(() => {
+    for limit in [10, 11] {
+      plan.set_limit(limit)
+      file.save(plan) catch _ {}
+    }
+  })
+
+  file.save(club())
+  expect open("plan.json").1 == club()
+}

@@ -29,14 +29,19 @@ pub data Offers {
 // What the last key did, or why it did nothing.
 pub data Notice { text: Text, is_problem: Bool = false }
 
+// The plan as it was before a change, and the shift that the cursor was in.
+pub data Version { plan: Frozen<Plan>, shift: Size }
+
 pub data App {
   plan: Plan,
+  history: List<Version> = [],
   screen: Screen,
   // The cursor, as positions in the plan's players and shifts. Each is 0 while there are none.
   player: Size = 0,
   shift: Size = 0,
   // A player who has been picked up in the cursor's shift, to swap with another.
   held: Size? = none,
+  copied: Lineup? = none,
   dialog: Dialog? = none,
   notice: Notice? = none,
   // This is shown for as long as the plan can't be saved.
@@ -69,11 +74,27 @@ fn App.change(edit self, make: fn(edit Plan) fails Refusal | Mistake) -> Bool {
     return false
   }
 
-  @plan = changed
-  @move_cursor(0, 0)  // Its player or its shift may have gone.
+  if changed != @plan {
+    @history.push(Version { plan: Frozen.of(@plan), shift: @shift })
+  }
+
+  @switch_to(changed)
+  true
+}
+
+pub fn App.undo(edit self) {
+  version = @history.pop() else return @warn("There's nothing to undo.")
+  @shift = version.shift
+  @switch_to(version.plan)
+}
+
+// Drops whatever refers to positions in the old plan, since a player or a shift may have gone.
+fn App.switch_to(edit self, take plan: Plan) {
+  if plan.players.size != @plan.players.size { @copied = none }
+  @plan = plan
+  @move_cursor(0, 0)
   @held = none
   @dialog = none
-  true
 }
 
 // The same, for a change to the cursor's shift.
@@ -143,6 +164,15 @@ pub fn App.toggle_approval(edit self) {
 
 pub fn App.set_lineup(edit self, four: Lineup) {
   @change_shift((edit next, at) => next.set_lineup(at, four))
+}
+
+pub fn App.copy_lineup(edit self) {
+  @copied = @lineup()
+  @notice = Notice { text: "Copied this lineup. Press v in another shift to use it there." }
+}
+
+pub fn App.paste_lineup(edit self) {
+  @set_lineup(@copied else return @warn("Press c to copy a lineup first."))
 }
 
 pub fn App.split_shift(edit self) { @change_shift((edit next, at) => next.split_shift(at)) }

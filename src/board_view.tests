@@ -106,3 +106,22 @@ test "twelve players and the fallbacks for the cursor's shift fit on a standard 
   expect shows(screen, "1 Ann 3.5") and shows(screen, "12 Lou 3.5")
   expect shows(screen, "Lose #4 Di on #7 Gus, #8 Hal; also off #3 Cy (8.0)")
 }
+
+test "a lineup is copied to another shift, as a draft" {
+  var coach = Driver(club())
+  expect coach.press("v").contains("copy a lineup first")
+  screen = coach.press(" jjjj acllv")
+  expect shows(screen, "Points 7.5 8.0 7.5 8.0") and shows(screen, "OK draft draft draft")
+}
+
+test "a copied lineup is forgotten when a player is removed" {
+  var coach = Driver(club())
+  expect coach.press(" jjjjjjj cu2x1v").contains("copy a lineup first")
+}
+
+test "changes are undone one at a time, and refused ones don't count" {
+  var coach = Driver(club())
+  expect shows(coach.press("aL7\raslllxuu"), "Shift 1 0:00-8:00 8.0 of 7.0")
+  expect shows(coach.press("u"), "8.0 of 8.0 approved")
+  expect coach.press("uu").contains("nothing to undo") and coach.state.plan == club()
+}

@@ -17,6 +17,7 @@ pub type Dialog =
   | game_length(Text)
   | shift_length(Text)
   | offers(Offers)
+  | help
 
 // Substitutions to choose from. `over_limit` is the plain swap that the coach tried, if any.
 pub data Offers {
@@ -147,6 +148,7 @@ pub fn App.submit(edit self) {
     :game_length(typed) => @set_game_length(typed)
     :shift_length(typed) =>
       @change_shift((edit next, at) => next.resize_shift(at, forms.read_seconds(typed)))
+    :help => @dialog = none
     :offers(offers) => if offers.lineups.get(offers.selected) is some(four) { @set_lineup(four) }
   }
 }

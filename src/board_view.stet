@@ -46,7 +46,7 @@ fn handle_keys(edit state: App) {
     state.pick()
   }
 
-  if ui.is_pressed(:enter, help: "substitutions") { state.suggest() }
+  if ui.is_pressed(:enter, help: "offers") { state.suggest() }
   if ui.is_pressed(:char('a'), help: "approve") { state.toggle_approval() }
   if ui.is_pressed(:char('c')) { state.copy_lineup() }
   if ui.is_pressed(:char('v')) { state.paste_lineup() }

@@ -20,6 +20,23 @@ const offer_columns = [
   ui.TableColumn { title: "Points", width: :fixed(6), align: :right },
 ]
 
+const help_text = """
+  Anywhere  1 2 3    board, squad, bench card
+            arrows   move, as do h j k l
+            L  G     set the limit, set the game's length
+            u  q     undo, quit (every change is saved)
+  Board     Space    pick a player up, then swap with another
+            Enter    substitutions that fit, for this player
+            a        approve this shift, or withdraw that
+            c  v     copy this lineup, paste it
+            s  x     split this shift, remove it
+            t  + -   type its length, or change it by 30 seconds
+  Squad     n  x     new player, remove this one
+            Enter    edit this player
+
+  To print the card: four-on-court FILE --card
+  """
+
 pub fn show(edit state: App) {
   edit dialog = state.dialog else return
   outcome = match edit dialog {
@@ -33,6 +50,10 @@ pub fn show(edit state: App) {
     })
     :shift_length(typed) => framed("Length of shift {state.shift + 1}", state.notice, () => {
       field("Time", edit typed, clock.text(state.plan.shifts[state.shift].seconds))
+    })
+    :help => framed("Keys", none, () => {
+      for line in help_text.lines() { ui.label(line) }
+      ui.is_pressed(:enter) or ui.is_pressed(:char('?'))
     })
     :offers(offers) => offer_list(state.plan, state.plan.shifts[state.shift].lineup, edit offers)
   }

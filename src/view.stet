@@ -42,6 +42,7 @@ fn handle_keys(edit state: App) {
   if ui.is_pressed(:char('L')) { state.dialog = :limit("") }
   if ui.is_pressed(:char('G')) { state.dialog = :game_length("") }
   if ui.is_pressed(:char('u')) { state.undo() }
+  if ui.is_pressed(:char('?'), help: "keys") { state.dialog = :help }
   if ui.is_pressed(:char('q'), help: "quit") { ui.quit() }
 }
 

@@ -1,8 +1,50 @@
 import ./driver { Driver, escape }
-import ./samples { club }
+import ./model
+import ./plan { Plan }
+import ./plan_file
+import ./samples { club, plan_with }
+import ./workload
 
 test "? lists the keys" {
   var coach = Driver(club())
   expect coach.press("?").contains("split this shift")
   expect not coach.press(each(escape, "?", "\r")).contains("split this shift")
+}
+
+// Whole forms are here too, since random keys seldom fill one in.
+const inputs: List<Text> = [
+  "1", "1", "2", "3", "j", "j", "jjj", "k", "l", "l", "h", " ", " ", " jjjj ", "\r", "\r", "d", "a",
+  "a", "c", "v", "s", "x", "+", "-", "u", "u", "?", "\x1b", "\x1b[B", "\t", "t0:01\r", "t3\r",
+  "L7\r", "L9.5\r", "G1\r", "G40\r", "2n20\rMo\r0.5\r", "2n21\r李娜\r3.5\r", "2\r\r\r\x153\r",
+  "2jjjjjjjx",
+]
+
+type Columns = Int where 1 <= it <= 120
+type Rows = Int where 1 <= it <= 40
+type SquadSize = Int where 0 <= it <= 8
+
+fn expect_rules_hold(plan: Plan) {
+  for shift in plan.shifts {
+    expect Set.of(shift.lineup).size == 4
+    expect not shift.is_approved or model.total(plan, shift.lineup) <= plan.limit_half_points
+  }
+
+  expect plan.players.size < 4 or workload.seconds_played(plan).sum() == 240 * plan.game_minutes
+  expect plan_file.decode(plan_file.encode(plan)) == plan
+}
+
+test "any keys on any screen keep the rules, and can all be undone" (
+  squad: SquadSize,
+  size: (Columns, Rows),
+  choices: [u8; 40],
+) {
+  start = plan_with(club().players[..squad].map(player => player.half_points))
+  var coach = Driver(start, size: size)
+  for choice in choices {
+    _ = coach.press(inputs[choice % inputs.size])
+    expect_rules_hold(coach.state.plan)
+  }
+
+  _ = coach.press(escape + "u".repeat(coach.state.history.size))
+  expect coach.state.plan == start
 }

@@ -104,7 +104,7 @@ test "twelve players and the fallbacks for the cursor's shift fit on a standard 
   var coach = Driver(plan_with([7, 4, 4, 1, 6, 5, 3, 2, 7, 7, 7, 7]))
   screen = coach.press("")
   expect shows(screen, "1 Ann 3.5") and shows(screen, "12 Lou 3.5")
-  expect shows(screen, "Lose #4 Di on #7 Gus, #8 Hal; also off #3 Cy (8.0)")
+  expect shows(screen, "Lose #4 Di -> on #7 Gus, #8 Hal; also off #3 Cy (8.0)")
 }
 
 test "a lineup is copied to another shift, as a draft" {

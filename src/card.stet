@@ -50,9 +50,9 @@ fn shift_lines(plan: Plan, at: Size) -> List<Text> {
 // shirt alone, so that none of them is cut off.
 pub fn fallback_lines(plan: Plan, four: Lineup, width: Int? = none) -> List<Text> {
   longest = four.map(player => unicode.display_width(plan.players[player].label())).max() else 0
-  label_width = if width is some(columns) { min(longest, columns / 4) } else { longest }
+  label_width = if width is some(columns) { min(longest, columns / 5) } else { longest }
   four.map(lost => {
-    start = "  Lose {unicode.fit(plan.players[lost].label(), label_width)}  "
+    start = "  Lose {unicode.fit(plan.players[lost].label(), label_width)} -> "
     next = fallback.find(plan, four, lost) else return start + "NO FALLBACK within the limit"
     line = start + instruction(plan, four, next, lost, with_names: true)
     if width is some(columns) and unicode.display_width(line) > columns {

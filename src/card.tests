@@ -14,26 +14,26 @@ test "the card gives each shift's change, lineup and fallbacks, and marks what i
 
     Shift 1  0:00-8:00  8.0 of 8.0  approved
       Court:  #1 Ann, #2 Bo, #3 Cy, #4 Di
-      Lose #1 Ann  on #5 Ed (7.5)
-      Lose #2 Bo   on #6 Flo (7.5)
-      Lose #3 Cy   on #6 Flo (7.5)
-      Lose #4 Di   NO FALLBACK within the limit
+      Lose #1 Ann -> on #5 Ed (7.5)
+      Lose #2 Bo  -> on #6 Flo (7.5)
+      Lose #3 Cy  -> on #6 Flo (7.5)
+      Lose #4 Di  -> NO FALLBACK within the limit
 
     Shift 2  8:00-16:00  7.5 of 8.0  DRAFT
       Change: off #1 Ann; on #5 Ed
       Court:  #2 Bo, #3 Cy, #4 Di, #5 Ed
-      Lose #2 Bo  on #6 Flo (7.0)
-      Lose #3 Cy  on #6 Flo (7.0)
-      Lose #4 Di  NO FALLBACK within the limit
-      Lose #5 Ed  on #1 Ann (8.0)
+      Lose #2 Bo -> on #6 Flo (7.0)
+      Lose #3 Cy -> on #6 Flo (7.0)
+      Lose #4 Di -> NO FALLBACK within the limit
+      Lose #5 Ed -> on #1 Ann (8.0)
 
     Shift 3  16:00-32:00  9.0 of 8.0  OVER THE LIMIT
       Change: off #3 Cy; on #1 Ann
       Court:  #1 Ann, #2 Bo, #4 Di, #5 Ed
-      Lose #1 Ann  on #3 Cy (7.5)
-      Lose #2 Bo   on #3 Cy, #6 Flo; also off #5 Ed (7.5)
-      Lose #4 Di   NO FALLBACK within the limit
-      Lose #5 Ed   on #3 Cy (8.0)
+      Lose #1 Ann -> on #3 Cy (7.5)
+      Lose #2 Bo  -> on #3 Cy, #6 Flo; also off #5 Ed (7.5)
+      Lose #4 Di  -> NO FALLBACK within the limit
+      Lose #5 Ed  -> on #3 Cy (8.0)
 
     Player  Class  Minutes
     #1 Ann    3.5    24:00
@@ -50,7 +50,7 @@ test "the card gives each shift's change, lineup and fallbacks, and marks what i
 test "a fallback that's too wide gives shirts alone" {
   var plan = club()
   plan.update_player(6, Player { ..plan.players[6], name: "Gus".repeat(20) })
-  expect fallback_lines(plan, first_four, 80)[3] == "  Lose #4 Di   on #7, #8; also off #3 (8.0)"
+  expect fallback_lines(plan, first_four, 80)[3] == "  Lose #4 Di  -> on #7, #8; also off #3 (8.0)"
 }
 
 expect text(plan_with([4])).contains("no shifts until the squad has four players")

@@ -10,9 +10,9 @@ import ./points
 import ./substitutions { Move }
 import ./wording
 
-const width: ui.Length = :fixed(74)
+const width: ui.Length = :fixed(80)
 const max_offer_rows = 10
-const names_width = 30
+const names_width = 33
 
 const offer_columns = [
   ui.TableColumn { title: "Off" },

@@ -39,8 +39,9 @@ fn autosave(edit state: State) {
 
 // Takes over the terminal, runs the view until it ends, and then puts the terminal back.
 fn run_on_screen(edit state: State) -> ui.Ending {
-  // Esc and a quick second key are two keys here, since nothing uses Alt.
-  options = ui.Options { uses_alt: false }
+  // Esc and a quick second key are two keys here, since nothing uses Alt. With the mouse left
+  // alone, the terminal can still select text.
+  options = ui.Options { uses_alt: false, uses_mouse: false }
   (ending, received) = terminal.full_screen(time_to_stop, screen => with ScreenIo = screen.io() {
     ui.run(edit state, options, (edit draft, edit provider) => with ui.View = edit provider {
       view.show(edit draft.app)

@@ -36,7 +36,7 @@ def check(classes, limit, minutes, lineups):
     assert totals.split()[-1] == f"{4 * minutes}:00", totals
     assert len(sections) == len(lineups)
     for section, four in zip(sections, lineups):
-        fallbacks = re.findall(r"Lose #(\d+) Sam +(.*)", section)
+        fallbacks = re.findall(r"Lose #(\d+) Sam +-> (.*)", section)
         assert [int(lost) for lost, _ in fallbacks] == four, section
         for lost, (_, words) in zip(four, fallbacks):
             fewest = fewest_changes(classes, limit, four, lost)

@@ -38,8 +38,8 @@ fn shift_lines(plan: Plan, at: Size) -> List<Text> {
   var lines: List<Text> = [wording.shift_heading(plan, at)]
   if at > 0 and plan.shifts[at - 1].lineup != four {
     before = plan.shifts[at - 1].lineup
-    off = wording.players_only_in(plan, before, four)
-    lines.push("  Change: off {off}; on {wording.players_only_in(plan, four, before)}")
+    lines.push("  Off:    {listed(plan, only_in(before, four), with_names: true)}")
+    lines.push("  On:     {listed(plan, only_in(four, before), with_names: true)}")
   }
 
   lines.push("  Court:  {listed(plan, four, with_names: true)}")

@@ -20,7 +20,8 @@ test "the card gives each shift's change, lineup and fallbacks, and marks what i
       Lose #4 Di  -> NO FALLBACK within the limit
 
     Shift 2  8:00-16:00  7.5 of 8.0  DRAFT
-      Change: off #1 Ann; on #5 Ed
+      Off:    #1 Ann
+      On:     #5 Ed
       Court:  #2 Bo, #3 Cy, #4 Di, #5 Ed
       Lose #2 Bo -> on #6 Flo (7.0)
       Lose #3 Cy -> on #6 Flo (7.0)
@@ -28,7 +29,8 @@ test "the card gives each shift's change, lineup and fallbacks, and marks what i
       Lose #5 Ed -> on #1 Ann (8.0)
 
     Shift 3  16:00-32:00  9.0 of 8.0  OVER THE LIMIT
-      Change: off #3 Cy; on #1 Ann
+      Off:    #3 Cy
+      On:     #1 Ann
       Court:  #1 Ann, #2 Bo, #4 Di, #5 Ed
       Lose #1 Ann -> on #3 Cy (7.5)
       Lose #2 Bo  -> on #3 Cy, #6 Flo; also off #5 Ed (7.5)

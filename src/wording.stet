@@ -26,8 +26,7 @@ pub fn shift_heading(plan: Plan, at: Size) -> Text {
 
 // Names the players who are in `four` and not in `other`, such as "#1 Ann, #5 Ed". Names are cut
 // short to fit `width`, so that one long name can't hide the next player.
-pub fn players_only_in(plan: Plan, four: Lineup, other: Lineup, width: Int? = none) -> Text {
+pub fn players_only_in(plan: Plan, four: Lineup, other: Lineup, width: Int) -> Text {
   labels = lineup.only_in(four, other).map(player => plan.players[player].label())
-  columns = width else return labels.join(", ")
-  labels.map(label => unicode.truncate(label, (columns + 2) / labels.size - 2)).join(", ")
+  labels.map(label => unicode.truncate(label, (width + 2) / labels.size - 2)).join(", ")
 }

@@ -12,3 +12,18 @@
 4. A substitution that I'm offered fits the limit, and makes the move that I asked for.
 5. A fallback fits the limit, leaves out the player I've lost, and changes as few players as possible. It says that there's none only when there's none.
 6. My saved plan is never lost or overwritten by mistake.
+
+## Other rules
+- A new plan has a limit of 8.0 and lasts 32 minutes. It has no shifts until the fourth player is added, and then those four are drafted for four equal quarters.
+- Shirts run from 0 to 99 and can't be shared. A class or a limit is from 0 to 99.5, and a value between half points is refused, never rounded. A game is 1 to 999 whole minutes, and a shift is at least a second.
+- Players are listed in the order that they were added. One who's in a shift can't be removed.
+- Changing a shift's lineup makes it a draft. Changing its time or splitting it doesn't. An approval that was withdrawn doesn't come back when the limit goes up again.
+- A swap changes only the cursor's shift.
+- A shift trades time with the next one, or with the one before if it's the last. A removed shift's time goes to the one before, or to the next if it's the first.
+- A longer game stretches the last shift. A shorter one drops the shifts that no longer start in time, and says so.
+- Offers list singles before pairs, and then the most points first.
+- Of the fallbacks that change the fewest players, the one with the most points wins, then the four with the fewest planned minutes, and then the order of the squad. A fallback treats everyone else in the squad as available, and covers that one shift.
+- The card includes shifts that aren't approved, marked DRAFT or OVER THE LIMIT.
+- "Max run" is a player's longest unbroken time on court. "Min rest" is their shortest break between two such runs.
+- Undo goes back as far as the start of this run of the program.
+- A file that isn't a valid plan is left alone, and so is one that someone else has changed since it was opened. While the plan can't be saved, the screen says so and it's tried again every 2 seconds. If it still can't be at the end, the plan is printed and the exit code is 1.

@@ -46,3 +46,7 @@ test "once the disk works again, a failed save doesn't stop the next one" {
   file.save(club())
   expect open("plan.json").1 == club()
 }
+
+const example: [u8] = embed "../example.json"
+
+expect decode(example).shifts.size == 7

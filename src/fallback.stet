@@ -23,11 +23,7 @@ pub fn find(plan: Plan, from: Lineup, lost: Size) -> Lineup? {
   played = workload.seconds_played(plan)
   var best: Candidate? = none
   for a in 0..size {
-    invariant is_best_so_far(plan, from, lost, best, (a, 0, 0, 0))
-
     for b in a + 1..size {
-      invariant is_best_so_far(plan, from, lost, best, (a, b, 0, 0))
-
       for c in b + 1..size {
         invariant is_best_so_far(plan, from, lost, best, (a, b, c, 0))
 

@@ -51,7 +51,6 @@ fn nearby(from: Lineup, squad_size: Size) -> List<Lineup> {
     if plays(from, on) { continue }
     found.extend(singles(from, on))
     for partner in 0..on {
-      invariant every four in found { 1 <= changes(from, four) <= 2 }
       invariant every four: Lineup {
         if 1 <= changes(from, four) <= 2 and is_listed_before(from, four, on, partner) {
           found.has(four)

@@ -48,12 +48,12 @@ To start with your own squad, name a file that doesn't exist yet. Every change i
 
 ## What's proved
 - No approved lineup is over the limit, counted in half points, and any lineup within it can be approved. Changing the limit or a class withdraws just the approvals that it puts over.
-- Every shift has four different players from the squad.
+- Every player in a shift is in the squad. That a lineup's four all differ is checked whenever one is made.
 - Once the squad has four players, each one's minutes are the sum of their shifts, and together they total four times the game's length.
 - The substitutions found for a move are all those that make it by changing one or two players within the limit, and no others.
 - A fallback is within the limit and leaves out the lost player, and no such lineup changes fewer players. None is found only when none exists.
 
-A plan that's read from a file is checked against these rules each time, and refused if it breaks one.
+A plan that's read from a file is checked against the first three rules each time, and refused if it breaks one.
 
 ## What's only tested
 Reading the points and times that you type, the keys, the screens and the card's wording, the order of offers, the choice between equally small fallbacks, rest and time together, which shift gains or loses time, undo, and saving. The tests compare offers and fallbacks with a plain model, press random keys, check the printed card for squads of up to 100, and save with a failing disk and with two copies running.

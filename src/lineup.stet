@@ -1,5 +1,4 @@
 // The four on court.
-import arrays
 import ./player { Player }
 
 // Four positions in the list of players. They're kept in order, so they all differ, and there's
@@ -81,5 +80,10 @@ pub fn only_in(four: Lineup, other: Lineup) -> List<Size> {
 pub fn renumbered(four: Lineup, removed: Size) -> Lineup {
   require not plays(four, removed)
 
-  arrays.map(four, player => if player > removed { player - 1 } else { player })
+  [a, b, c, d] = four
+  [moved_up(a, removed), moved_up(b, removed), moved_up(c, removed), moved_up(d, removed)]
+}
+
+fn moved_up(player: Size, removed: Size) -> Size {
+  if player > removed { player - 1 } else { player }
 }

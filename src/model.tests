@@ -18,3 +18,13 @@ pub fn total(plan: Plan, group: [Size]) -> Int {
 }
 
 pub fn changed(from: [Size], to: [Size]) -> Int { Set.of(from).difference(Set.of(to)).size }
+
+// The four on court in each second of the game.
+pub fn timeline(plan: Plan) -> List<List<Size>> {
+  plan.shifts.flat_map(shift => List.filled(shift.seconds, copy shift.lineup[..]))
+}
+
+// A character for each second of the game, which is x if the player is on court and . if not.
+pub fn trail(plan: Plan, player: Size) -> Text {
+  timeline(plan).map(court => if court.has(player) { "x" } else { "." }).join("")
+}

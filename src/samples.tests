@@ -1,4 +1,5 @@
 // Plans for tests to start from.
+import ./lineup { Lineup }
 import ./plan { Plan }
 import ./player { Player }
 import ./points { HalfPoints }
@@ -25,15 +26,34 @@ pub fn club() -> Plan { plan_with([7, 4, 4, 1, 6, 5, 3, 2]) }
 pub type Class = Int where 0 <= it <= 7
 pub type Limit = Int where 6 <= it <= 20
 pub type Classes = List<Class> where 4 <= it.size <= 9
-pub data Sample { classes: Classes, limit: Limit, starters: [u8; 4] }
 
+// A generated game lasts a minute, so that a model can go through it second by second. Shifts have
+// only a few lengths, so that players' minutes often tie.
+pub type StintSeconds = Int where 1 <= it <= 6
+pub data Stint { seconds: StintSeconds, picks: [u8; 4] }
+pub type Stints = List<Stint> where 1 <= it.size <= 10
+pub data Sample { classes: Classes, limit: Limit, stints: Stints }
+
+// Each stint is a shift, and the last one runs to the end of the game.
 pub fn Sample.plan(self) -> Plan {
   var plan = plan_with(@classes.map(class => class))
   plan.set_limit(@limit)
+  plan.set_game_minutes(1)
+  for at, stint in @stints {
+    if at < @stints.size - 1 {
+      plan.split_shift(at)
+      plan.resize_shift(at, stint.seconds)
+    }
 
-  var bench = List.filled_by(@classes.size, player => player), four: [Size; 4] = [0; 4]
-  for slot, pick in @starters { four[slot] = bench.remove(pick % bench.size) }
-  four.sort()
-  plan.set_lineup(0, four)
+    plan.set_lineup(at, stint.lineup(@classes.size))
+  }
+
   plan
+}
+
+fn Stint.lineup(self, squad_size: Size) -> Lineup {
+  var bench = List.filled_by(squad_size, player => player), four: [Size; 4] = [0; 4]
+  for slot, pick in @picks { four[slot] = bench.remove(pick % bench.size) }
+  four.sort()
+  four
 }

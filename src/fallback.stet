@@ -1,7 +1,7 @@
 // What to do when a player has to come off.
-import ./lineup { Lineup, changes, is_legal, newcomer, plays, replaced_count }
+import ./lineup { Lineup, changes, is_legal, newcomer, plays, replaced_count, total_class }
 import ./plan { Plan }
-import ./workload
+import ./workload { time_on_court }
 
 // Returns the lineup within the limit that does without `lost` and changes the fewest players. Ties
 // go to the most points, then to the four with the fewest minutes, and then by the order of the
@@ -16,6 +16,12 @@ pub fn find(plan: Plan, from: Lineup, lost: Size) -> Lineup? {
       if does_without(plan, lost, other) {
         replaced_count(from, found) <= replaced_count(from, other)
       }
+    }
+  }
+
+  claim if result is some(found) {
+    every other: Lineup {
+      if does_without(plan, lost, other) { is_preferred(plan, from, found, other) }
     }
   }
 
@@ -52,18 +58,44 @@ spec fn does_without(plan: Plan, lost: Size, four: Lineup) -> Bool {
   is_legal(four, plan.players, plan.limit_half_points) and not four.has(lost)
 }
 
+// The whole order of preference. No two lineups tie in it, so it leaves only one answer.
+spec fn is_preferred(plan: Plan, from: Lineup, four: Lineup, other: Lineup) -> Bool {
+  (merit(plan, from, four), in_squad_order(four))
+    <= (merit(plan, from, other), in_squad_order(other))
+}
+
+spec fn merit(plan: Plan, from: Lineup, four: Lineup) -> (Int, Int, Int) {
+  (
+    replaced_count(from, four),
+    -total_class(four, plan.players),
+    four.sum(player => time_on_court(plan.shifts, player)),
+  )
+}
+
+spec fn in_squad_order(four: Lineup) -> (Int, Int, Int, Int) {
+  (four[0], four[1], four[2], four[3])
+}
+
 // A lower rank is better, and it begins with the number of changes.
 data Candidate { lineup: Lineup, rank: (Int, Int, Int) }
 
 // Says whether these three are already over the limit, or need more changes than the best lineup.
 fn is_hopeless(plan: Plan, from: Lineup, best: Candidate?, a: Size, b: Size, c: Size) -> Bool {
+  claim every four: Lineup {
+    if result
+        and (four[0], four[1], four[2]) == (a, b, c)
+        and is_legal(four, plan.players, plan.limit_half_points) {
+      best is some(leader) and leader.rank.0 < replaced_count(from, four)
+    }
+  }
+
   half_points =
     plan.players[a].half_points + plan.players[b].half_points + plan.players[c].half_points
   newcomers = newcomer(from, a) + newcomer(from, b) + newcomer(from, c)
   half_points > plan.limit_half_points or (best is some(leader) and newcomers > leader.rank.0)
 }
 
-// No lineup that the search has passed on its way to `next` needs fewer changes than `best`.
+// No lineup that the search has passed on its way to `next` is better than `best`.
 spec fn is_best_so_far(
   plan: Plan,
   from: Lineup,
@@ -73,13 +105,14 @@ spec fn is_best_so_far(
 ) -> Bool {
   if best is some(leader)
       and not (does_without(plan, lost, leader.lineup)
-        and leader.rank.0 == changes(from, leader.lineup)) {
+        and leader.rank == merit(plan, from, leader.lineup)
+        and in_squad_order(leader.lineup) < next) {
     return false
   }
 
   every other: Lineup {
-    if (other[0], other[1], other[2], other[3]) < next and does_without(plan, lost, other) {
-      best is some(leader) and leader.rank.0 <= changes(from, other)
+    if in_squad_order(other) < next and does_without(plan, lost, other) {
+      best is some(leader) and is_preferred(plan, from, leader.lineup, other)
     }
   }
 }

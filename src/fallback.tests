@@ -1,6 +1,6 @@
 import ./lineup { first_four }
 import ./model
-import ./samples { Sample, club, plan_with }
+import ./samples { Sample, Stints, club, plan_with }
 
 test "one change is enough, and it uses as much of the limit as it can" {
   expect find(club(), first_four, 0) == some([1, 2, 3, 4])
@@ -25,14 +25,32 @@ test "of two equal substitutes, the one with fewer minutes comes on" {
   expect find(plan, first_four, 0) == some([1, 2, 3, 5])
 }
 
-test "a fallback is as good as the model's best" (sample: Sample) {
-  plan = sample.plan()
-  from = plan.shifts[0].lineup
-  for lost in from {
-    options = model.legal_lineups(plan).filter(group => not group.has(lost))
-    best = options.map(group => (model.changed(from, group), -model.total(plan, group))).min()
-    found = find(plan, from, lost)
-    expect found.map(four => (model.changed(from, four), -model.total(plan, four))) == best
-    if found is some(four) { expect options.has(copy four[..]) }
+test "of lineups that tie in every other way, the one that's first in the squad wins" {
+  // Any of Bo, Cy and Di could go off too, and any two of Ed, Flo and Gus could come on.
+  expect find(plan_with([1, 5, 5, 5, 3, 3, 3]), first_four, 0) == some([1, 2, 4, 5])
+}
+
+fn expect_agrees_with_model(plan: Plan) {
+  for shift in plan.shifts {
+    for lost in shift.lineup {
+      found = find(plan, shift.lineup, lost).map(four => copy four[..])
+      expect found == model.fallback(plan, shift.lineup, lost)
+    }
   }
+}
+
+test "each fallback is the very lineup that the model picks" (sample: Sample) {
+  expect_agrees_with_model(sample.plan())
+}
+
+// With so few classes, most fallbacks are settled by minutes or by the order of the squad.
+type CloseClass = Int where 3 <= it <= 5
+
+test "so is each fallback for a squad that's full of ties" (
+  classes: [CloseClass; 8],
+  stints: Stints,
+) {
+  expect_agrees_with_model(
+    Sample { classes: classes.map(class => class), limit: 16, stints }.plan()
+  )
 }

@@ -14,6 +14,8 @@ pub fn plays(four: Lineup, player: Int) -> Bool {
 pub fn half_points(four: Lineup, players: [Player]) -> Int {
   require four[3] < players.size
 
+  claim result == total_class(four, players)
+
   players[four[0]].half_points
     + players[four[1]].half_points
     + players[four[2]].half_points
@@ -23,6 +25,11 @@ pub fn half_points(four: Lineup, players: [Player]) -> Int {
 // The classification rule, as claims state it. It shares no code with `half_points`.
 pub spec fn is_legal(four: Lineup, players: [Player], limit: Int) -> Bool {
   four[3] < players.size and four.sum(player => players[player].half_points) <= limit
+}
+
+// A lineup's total, as claims state it.
+pub spec fn total_class(four: Lineup, players: [Player]) -> Int {
+  if four[3] < players.size { four.sum(player => players[player].half_points) } else { 0 }
 }
 
 pub fn fits(four: Lineup, players: [Player], limit: Int) -> Bool {

@@ -28,3 +28,12 @@ pub fn timeline(plan: Plan) -> List<List<Size>> {
 pub fn trail(plan: Plan, player: Size) -> Text {
   timeline(plan).map(court => if court.has(player) { "x" } else { "." }).join("")
 }
+
+// The fewest changes, the most points, the fewest minutes, and then the order of the squad.
+pub fn fallback(plan: Plan, from: [Size], lost: Size) -> List<Size>? {
+  played = List.filled_by(plan.players.size, player => trail(plan, player).count("x"))
+  legal_lineups(plan)
+    .filter(group => not group.has(lost))
+    .sorted()
+    .min_by(group => (changed(from, group), -total(plan, group), group.sum(each => played[each])))
+}

@@ -25,7 +25,7 @@ pub fn seconds_played(plan: Plan) -> List<Int> {
   totals
 }
 
-spec fn time_on_court(shifts: [Shift], player: Int) -> Int {
+pub spec fn time_on_court(shifts: [Shift], player: Int) -> Int {
   shifts.sum(shift => if shift.lineup.any(each => each == player) { shift.seconds } else { 0 })
 }
 

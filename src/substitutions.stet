@@ -1,15 +1,20 @@
 // The single and paired substitutions that keep a shift within the limit.
-import ./lineup { Lineup, changes, is_legal, plays, replaced_count, swapped }
+import ./lineup { Lineup, changes, is_legal, plays, replaced_count, swapped, total_class }
 import ./plan { Plan }
 
 // What the coach wants: to take a player off, to bring one on, or both.
 pub data Move { off: Size? = none, on: Size? = none }
 
-spec fn is_offerable(plan: Plan, from: Lineup, move: Move, four: Lineup) -> Bool {
+pub spec fn is_offerable(plan: Plan, from: Lineup, move: Move, four: Lineup) -> Bool {
   is_legal(four, plan.players, plan.limit_half_points)
     and 1 <= replaced_count(from, four) <= 2
     and not (move.off is some(off) and four.has(off))
     and not (move.on is some(on) and not four.has(on))
+}
+
+// A lower place is higher on the list.
+spec fn place(plan: Plan, from: Lineup, four: Lineup) -> (Int, Int) {
+  (replaced_count(from, four), -total_class(four, plan.players))
 }
 
 // Returns the lineups that make this move by changing one or two players, and that fit.
@@ -20,6 +25,11 @@ pub fn offers(plan: Plan, at: Size, move: Move) -> List<Lineup> {
   claim every four in result { is_offerable(plan, plan.shifts[at].lineup, move, four) }
   claim every four: Lineup {
     if is_offerable(plan, plan.shifts[at].lineup, move, four) { result.has(four) }
+  }
+
+  claim every i in 1..result.size {
+    place(plan, plan.shifts[at].lineup, result[i - 1])
+      <= place(plan, plan.shifts[at].lineup, result[i])
   }
 
   from = plan.shifts[at].lineup

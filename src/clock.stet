@@ -3,7 +3,14 @@
 pub fn text(seconds: Int) -> Text {
   require seconds >= 0
 
+  claim result == written(seconds)
+
   "{seconds / 60}:{(seconds % 60).zero_pad(2)}"
+}
+
+// A time as a coach reads it, such as 4:05.
+pub spec fn written(seconds: Int) -> [u8] {
+  signed_decimal(seconds / 60) + ":" + zero_padded(seconds % 60, 2)
 }
 
 // Reads whole minutes, such as "4", or minutes and seconds, such as "4:30".
@@ -18,3 +25,7 @@ pub fn parse(typed: Str) -> Int? {
 expect parse("4") == 240 and parse(" 4:30 ") == 270 and parse("0:01") == 1
 expect parse(each("", ":30", "4:", "4:5", "4:60", "4.5", "-4", "1:00:00", "99999999999")) is none
 expect text(0) == "0:00" and text(65) == "1:05" and text(7680) == "128:00"
+
+test "every time in the longest game reads back as it's shown" {
+  for seconds in 0..=999 * 60 { expect parse(text(seconds)) == seconds }
+}

@@ -60,7 +60,17 @@ pub spec fn has_same_setup(plan: Plan, other: Plan) -> Bool {
 }
 
 // When a shift starts, in seconds. Just past the last shift, this is when the game ends.
-pub fn Plan.start(self, at: Size) -> Int { @shifts[..at].sum(shift => shift.seconds) }
+pub fn Plan.start(self, at: Size) -> Int {
+  require at <= @shifts.size
+
+  claim result == start_of(@shifts, at)
+
+  @shifts[..at].sum(shift => shift.seconds)
+}
+
+pub spec fn start_of(shifts: [Shift], at: Int) -> Int {
+  if 0 <= at <= shifts.size { shifts[..at].sum(shift => shift.seconds) } else { 0 }
+}
 
 // The fourth player completes a lineup, which is then drafted for all four quarters.
 pub fn Plan.add_player(edit self, player: Player) {
@@ -295,10 +305,6 @@ spec fn is_fitted(before: [Shift], after: [Shift], game_seconds: Int) -> Bool {
       and (if at < after.size - 1 { after[at] == shift })
       and (if at == after.size - 1 { is_retimed(shift, after[at], game_seconds - start) })
   }
-}
-
-pub spec fn start_of(shifts: [Shift], at: Size) -> Int {
-  shifts.first_items(at).sum(shift => shift.seconds)
 }
 
 fn fitted(shifts: [Shift], game_seconds: ShiftSeconds) -> List<Shift> {

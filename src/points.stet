@@ -20,5 +20,12 @@ pub fn parse(typed: Str) -> HalfPoints? {
 pub fn text(half_points: Int) -> Text {
   require half_points >= 0
 
+  claim result == written(half_points)
+
   "{half_points / 2}.{half_points % 2 * 5}"
+}
+
+// Points as a coach reads them, such as 7.5 or 8.0.
+pub spec fn written(half_points: Int) -> [u8] {
+  signed_decimal(half_points / 2) + if half_points % 2 == 0 { ".0" } else { ".5" }
 }

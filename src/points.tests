@@ -11,3 +11,18 @@ test "anything but whole half points is refused" {
 test "every value reads back as it's shown" {
   for half_points in 0..=199 { expect parse(text(half_points)) == half_points }
 }
+
+test "of all numbers with up to two decimals, just the half points are taken, at their value" {
+  for hundredths in 0..=101 * 100 {
+    typed = "{hundredths / 100}.{(hundredths % 100).zero_pad(2)}"
+    expected: Int? = if hundredths % 50 == 0 and hundredths < 100 * 100 {
+      hundredths / 50
+    } else {
+      none
+    }
+
+    expect parse(typed) == expected
+    if hundredths % 10 == 0 { expect parse(typed[..typed.size - 1]) == expected }
+    if hundredths % 100 == 0 { expect parse("{hundredths / 100}") == expected }
+  }
+}

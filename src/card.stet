@@ -2,7 +2,7 @@
 import unicode
 import ./clock
 import ./fallback
-import ./lineup { Lineup, only_in }
+import ./lineup { Lineup, coming_on, going_off, only_in, total_class }
 import ./plan { Plan }
 import ./points
 import ./wording
@@ -33,7 +33,29 @@ fn heading(plan: Plan) -> List<Text> {
   ]
 }
 
+// A shift has its heading, then who goes off and on if anyone does, its four, and their fallbacks.
+spec fn is_shift_section(lines: [Text], plan: Plan, at: Int) -> Bool {
+  shift = plan.shifts.get(at) else return false
+  four = shift.lineup
+  before = if at > 0 { plan.shifts[at - 1].lineup } else { four }
+  court = if before == four { 1 } else { 3 }
+  lines.size == court + 5
+    and wording.is_shift_heading(lines[0], plan, at)
+    and (if before != four {
+      lines[1] == "  Off:    " + roll_call(plan, going_off(before, four), true)
+        and lines[2] == "  On:     " + roll_call(plan, coming_on(before, four), true)
+    })
+    and lines[court] == "  Court:  " + roll_call(plan, four, true)
+    and every slot in 0..4 {
+      is_fallback_line(lines[court + 1 + slot], plan, four, four[slot], true)
+    }
+}
+
 fn shift_lines(plan: Plan, at: Size) -> List<Text> {
+  require at < plan.shifts.size
+
+  claim is_shift_section(result, plan, at)
+
   four = plan.shifts[at].lineup
   var lines: List<Text> = [wording.shift_heading(plan, at)]
   if at > 0 and plan.shifts[at - 1].lineup != four {
@@ -49,29 +71,89 @@ fn shift_lines(plan: Plan, at: Size) -> List<Text> {
 // Returns a line for each of the four. If that would be wider than `width`, it gives the changes by
 // shirt alone, so that none of them is cut off.
 pub fn fallback_lines(plan: Plan, four: Lineup, width: Int? = none) -> List<Text> {
+  claim result.size == 4
+  claim every slot, line in result {
+    is_fallback_line(line, plan, four, four[slot], true)
+      or (width is not none and is_fallback_line(line, plan, four, four[slot], false))
+  }
+
   longest = four.map(player => unicode.display_width(plan.players[player].label())).max() else 0
   label_width = if width is some(columns) { min(longest, columns / 5) } else { longest }
-  four.map(lost => {
-    start = "  Lose {unicode.fit(plan.players[lost].label(), label_width)} -> "
-    next = fallback.find(plan, four, lost) else return start + "NO FALLBACK within the limit"
-    line = start + instruction(plan, four, next, lost, with_names: true)
-    if width is some(columns) and unicode.display_width(line) > columns {
-      start + instruction(plan, four, next, lost, with_names: false)
+  var lines = List<Text>()
+  for lost in four {
+    lines.push(fallback_line(plan, four, lost, label_width, width))
+  }
+
+  lines
+}
+
+fn fallback_line(plan: Plan, four: Lineup, lost: Size, label_width: Int, width: Int?) -> Text {
+  claim is_fallback_line(result, plan, four, lost, true)
+    or (width is not none and is_fallback_line(result, plan, four, lost, false))
+
+  // Only the name is cut to fit, and never the shirt.
+  shirt = "#{plan.players[lost].shirt} "
+  start = "  Lose {shirt}{unicode.fit(plan.players[lost].name, label_width - shirt.size)} -> "
+  next = fallback.find(plan, four, lost) else return start + "NO FALLBACK within the limit"
+  line = start + instruction(plan, four, next, lost, with_names: true)
+  if width is some(columns) and unicode.display_width(line) > columns {
+    start + instruction(plan, four, next, lost, with_names: false)
+  } else {
+    line
+  }
+}
+
+// The line begins with the lost player's shirt. It ends with the changes that make their fallback,
+// or says that there's none.
+spec fn is_fallback_line(
+  line: [u8],
+  plan: Plan,
+  from: Lineup,
+  lost: Size,
+  with_names: Bool,
+) -> Bool {
+  opaque
+  player = plan.players.get(lost) else return false
+  line.starts_with("  Lose " + player.called(false) + " ")
+    and if fallback.is_impossible(plan, lost) {
+      line.ends_with(" -> NO FALLBACK within the limit")
     } else {
-      line
+      any to: Lineup {
+        fallback.is_best(plan, from, lost, to)
+          and line.ends_with(" -> " + orders(plan, from, to, lost, with_names))
+      }
     }
-  })
+}
+
+spec fn orders(plan: Plan, from: Lineup, to: Lineup, lost: Size, with_names: Bool) -> [u8] {
+  others = going_off(from, to).filter(player => player != lost)
+  "on "
+    + roll_call(plan, coming_on(from, to), with_names)
+    + (if others.is_empty() { "" } else { "; also off " + roll_call(plan, others, with_names) })
+    + " ("
+    + points.written(total_class(to, plan.players))
+    + ")"
 }
 
 // Such as "on #7 Gus, #8 Hal; also off #3 Cy (8.0)".
 fn instruction(plan: Plan, from: Lineup, to: Lineup, lost: Size, with_names: Bool) -> Text {
+  claim result == orders(plan, from, to, lost, with_names)
+
   var words = "on {listed(plan, only_in(to, from), with_names)}"
   others = only_in(from, to).filter(player => player != lost)
   if not others.is_empty() { words.add("; also off {listed(plan, others, with_names)}") }
   "{words} ({points.text(plan.half_points(to))})"
 }
 
+spec fn roll_call(plan: Plan, players: [Size], with_names: Bool) -> [u8] {
+  players
+    .map(at => if at < plan.players.size { plan.players[at].called(with_names) } else { "" })
+    .join(", ")
+}
+
 fn listed(plan: Plan, players: [Size], with_names: Bool) -> Text {
+  claim result == roll_call(plan, players, with_names)
+
   players
     .map(at => if with_names { plan.players[at].label() } else { "#{plan.players[at].shirt}" })
     .join(", ")

@@ -7,10 +7,7 @@ import ./workload { time_on_court }
 // go to the most points, then to the four with the fewest minutes, and then by the order of the
 // squad.
 pub fn find(plan: Plan, from: Lineup, lost: Size) -> Lineup? {
-  claim if result is none {
-    every other: Lineup { not does_without(plan, lost, other) }
-  }
-
+  claim (result is none) == is_impossible(plan, lost)
   claim if result is some(found) {
     does_without(plan, lost, found) and every other: Lineup {
       if does_without(plan, lost, other) {
@@ -19,11 +16,7 @@ pub fn find(plan: Plan, from: Lineup, lost: Size) -> Lineup? {
     }
   }
 
-  claim if result is some(found) {
-    every other: Lineup {
-      if does_without(plan, lost, other) { is_preferred(plan, from, found, other) }
-    }
-  }
+  claim if result is some(found) { is_best(plan, from, lost, found) }
 
   size = plan.players.size
   played = workload.seconds_played(plan)
@@ -56,6 +49,16 @@ pub fn find(plan: Plan, from: Lineup, lost: Size) -> Lineup? {
 
 spec fn does_without(plan: Plan, lost: Size, four: Lineup) -> Bool {
   is_legal(four, plan.players, plan.limit_half_points) and not four.has(lost)
+}
+
+pub spec fn is_impossible(plan: Plan, lost: Size) -> Bool {
+  every four: Lineup { not does_without(plan, lost, four) }
+}
+
+pub spec fn is_best(plan: Plan, from: Lineup, lost: Size, four: Lineup) -> Bool {
+  does_without(plan, lost, four) and every other: Lineup {
+    if does_without(plan, lost, other) { is_preferred(plan, from, four, other) }
+  }
 }
 
 // The whole order of preference. No two lineups tie in it, so it leaves only one answer.

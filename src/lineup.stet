@@ -80,7 +80,29 @@ pub fn newcomer(from: Lineup, player: Int) -> Int {
 
 // The players who are in `four` and not in `other`.
 pub fn only_in(four: Lineup, other: Lineup) -> List<Size> {
+  claim result == going_off(four, other) and result == coming_on(other, four)
+
   four.filter(player => not plays(other, player))
+}
+
+// Who has to go off and who has to come on to get from one lineup to another, as claims state it.
+pub spec fn going_off(from: Lineup, to: Lineup) -> [Size] {
+  from.filter(player => not to.has(player))
+}
+
+pub spec fn coming_on(from: Lineup, to: Lineup) -> [Size] {
+  to.filter(player => not from.has(player))
+}
+
+// A coach who makes those changes ends up with the very lineup that was meant. Nobody is called off
+// from the bench or sent on from the court, and nobody is named who doesn't have to move.
+pub proof fn changes_give_the_lineup(from: Lineup, to: Lineup, player: Size) {
+  spec off = going_off(from, to)
+  spec on = coming_on(from, to)
+  claim to.has(player) == (on.has(player) or (from.has(player) and not off.has(player)))
+  claim if off.has(player) { from.has(player) }
+  claim if on.has(player) { not from.has(player) }
+  claim off.size == replaced_count(from, to) and on.size == off.size
 }
 
 // Returns the same four people, once somebody else has been removed from the list of players.

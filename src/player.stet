@@ -13,3 +13,8 @@ pub fn is_name(text: Str) -> Bool {
 }
 
 pub fn Player.label(self) -> Text { "#{@shirt} {@name}" }
+
+// How the bench card refers to a player, as claims state it.
+pub spec fn Player.called(self, with_name: Bool) -> [u8] {
+  "#" + signed_decimal(@shirt) + if with_name { " " + @name.bytes } else { "" }
+}

@@ -9,13 +9,39 @@ import ./wording
 import ./workload
 
 pub fn text(plan: Plan) -> Text {
-  List.filled_by(section_count(plan), at => section(plan, at).join("\n")).join("\n\n") + "\n"
+  claim is_card(result, plan)
+
+  var sections = List<List<Text>>()
+  for at in 0..section_count(plan) {
+    invariant sections.size == at and every i, lines in sections { is_section(lines, plan, i) }
+
+    sections.push(section(plan, at))
+  }
+
+  sections.map(lines => lines.join("\n")).join("\n\n") + "\n"
+}
+
+// Every section is there, once and in order.
+pub spec fn is_card(card: [u8], plan: Plan) -> Bool {
+  any sections: List<List<Text>> {
+    card == sections.map(lines => lines.join("\n")).join("\n\n") + "\n"
+      and sections.size == plan.shifts.size + 2
+      and every at, lines in sections { is_section(lines, plan, at) }
+  }
+}
+
+// The card's own heading and its table of minutes are left to the tests.
+spec fn is_section(lines: [Text], plan: Plan, at: Int) -> Bool {
+  opaque
+  if 1 <= at <= plan.shifts.size { is_shift_section(lines, plan, at - 1) }
 }
 
 pub fn section_count(plan: Plan) -> Size { plan.shifts.size + 2 }
 
 // Returns the lines of one section, so that a screen only has to work out those that it shows.
 pub fn section(plan: Plan, at: Size) -> List<Text> {
+  claim is_section(result, plan, at)
+
   if at == 0 { return heading(plan) }
   if at <= plan.shifts.size { shift_lines(plan, at - 1) } else { minutes(plan) }
 }

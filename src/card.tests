@@ -1,6 +1,7 @@
 import ./lineup { first_four }
+import ./model
 import ./player { Player }
-import ./samples { club, plan_with }
+import ./samples { Sample, club, plan_with }
 
 test "the card gives each shift's change, lineup and fallbacks, and marks what isn't approved" {
   var plan = plan_with([7, 4, 4, 1, 6, 3])
@@ -56,3 +57,58 @@ test "a fallback that's too wide gives shirts alone" {
 }
 
 expect text(plan_with([4])).contains("no shifts until the squad has four players")
+
+// The line of a section that has this label, or nothing.
+fn line_of(section: Str, label: Str) -> Str {
+  section.lines().first_where(line => line.starts_with("  {label}")) else ""
+}
+
+test "a coach who has only the card fields each shift and each fallback" (sample: Sample) {
+  plan = sample.plan()
+  printed = text(plan)
+  sections = printed.split_text("\n\n").list()
+  var court = model.named_in(plan, line_of(sections[1], "Court:"))
+  for at, shift in plan.shifts {
+    words = sections[at + 1]
+    court = model.follow(plan, court, off: line_of(words, "Off:"), on: line_of(words, "On:"))
+    expect court == shift.lineup[..] and court == model.named_in(plan, line_of(words, "Court:"))
+    for lost in court {
+      (loss, orders) = line_of(words, "Lose #{plan.players[lost].shirt} ").cut_text(" -> ")
+      (on, also_off) = (orders else panic("no line for {lost}")).cut_text("also off")
+      if model.fallback(plan, court, lost) is some(four) {
+        expect model.follow(plan, court, off: "{loss} {also_off else ""}", on: on) == four
+        expect (also_off else on).ends_with("({model.points_text(model.total(plan, four))})")
+      } else {
+        expect on == "NO FALLBACK within the limit"
+      }
+    }
+  }
+}
+
+test "the card counts the approved shifts, and has everyone's minutes" (
+  sample: Sample,
+  approves: [Bool; 10],
+) {
+  var plan = sample.plan(), approved = 0
+  for at in 0..plan.shifts.size {
+    if approves[at] and plan.fits(plan.shifts[at].lineup) {
+      plan.approve(at)
+      approved += 1
+    }
+  }
+
+  expect section(plan, 0) == [
+    "BENCH CARD  Limit {model.points_text(sample.limit)}  Game 1:00",
+    "Shifts approved: {approved} of {sample.stints.size}",
+  ]
+
+  var rows: List<Text> = ["Player Class Minutes"]
+  for at, player in plan.players {
+    seconds = model.trail(plan, at).count("x")
+    time = if seconds == 60 { "1:00" } else { "0:{seconds.zero_pad(2)}" }
+    rows.push("#{player.shirt} {player.name} {model.points_text(player.half_points)} {time}")
+  }
+
+  rows.push("Total 4:00")
+  expect section(plan, plan.shifts.size + 1).map(line => line.words().list().join(" ")) == rows
+}

@@ -73,6 +73,15 @@ fn run_board(path: Path) -> u8 {
 }
 
 fn print_card(path: Path) -> u8 {
+  claim never uses files except [files.read]
+  claim if succeeds {
+    any io.read(from, _) returned contents {
+      from == path and any plan_file.decode(bytes) returned plan {
+        bytes == contents and io.printed() is some(out) and card.is_card(out, plan)
+      }
+    }
+  }
+
   io.write_stdout(card.text(plan_file.decode(io.read(path))))
   0
 }

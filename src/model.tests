@@ -1,6 +1,8 @@
 // A slow, plain reading of the spec, which calls none of the code that it checks.
 import ./plan { Plan }
 
+const digits = ascii_set("0123456789")
+
 // Every way to choose four players, within the limit.
 pub fn legal_lineups(plan: Plan) -> List<List<Size>> {
   var groups: List<List<Size>> = [[]]
@@ -37,3 +39,20 @@ pub fn fallback(plan: Plan, from: [Size], lost: Size) -> List<Size>? {
     .sorted()
     .min_by(group => (changed(from, group), -total(plan, group), group.sum(each => played[each])))
 }
+
+// The players whose shirts are in these words, such as "#1 Ann, #5 Ed".
+pub fn named_in(plan: Plan, words: Str) -> List<Size> {
+  words.split('#').list()[1..].map(rest => {
+    shirt = rest[..rest.skip(0, digits)].to_int()
+    plan.players.find_where(player => shirt == player.shirt) else panic("nobody wears #{rest}")
+  })
+}
+
+// Who's on court once a coach has called off and sent on the players who are named.
+pub fn follow(plan: Plan, court: [Size], off: Str, on: Str) -> List<Size> {
+  called_off = named_in(plan, off)
+  expect called_off.all(player => court.has(player))
+  (court.filter(player => not called_off.has(player)) + named_in(plan, on)).sorted()
+}
+
+pub fn points_text(half_points: Int) -> Text { (F64(half_points) / 2.0).to_fixed(1) }

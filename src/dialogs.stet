@@ -8,17 +8,15 @@ import ./lineup { Lineup }
 import ./plan { Plan }
 import ./points
 import ./substitutions { Move }
-import ./wording
+import ./wording { OfferColumn }
 
 const width: ui.Length = :fixed(80)
 const max_offer_rows = 10
-const names_width = 33
 
-const offer_columns = [
-  ui.TableColumn { title: "Off" },
-  ui.TableColumn { title: "On" },
-  ui.TableColumn { title: "Points", width: :fixed(6), align: :right },
-]
+const offer_columns = OfferColumn.all.map(column => match column {
+  :off | :on => ui.TableColumn { title: column.title }
+  :points => ui.TableColumn { title: column.title, width: :fixed(6), align: :right }
+})
 
 const help_text = """
   Anywhere  1 2 3    board, squad, bench card
@@ -137,14 +135,10 @@ fn offer_table(plan: Plan, from: Lineup, edit offers: Offers) {
     count,
     offers.selected,
     height: height,
-    (row, column) => {
-      four = offers.lineups[row]
-      match column {
-        0 => ui.label(wording.players_only_in(plan, from, four, names_width))
-        1 => ui.label(wording.players_only_in(plan, four, from, names_width))
-        else => ui.label(points.text(plan.half_points(four)), align: :right)
-      }
-    },
+    (row, column) => ui.with_size(height: :fixed(1), (room, _) => {
+      text = wording.offer_cell(plan, from, offers.lineups[row], OfferColumn.all[column], room)
+      ui.label(text, align: offer_columns[column].align)
+    }),
   )
 }
 

@@ -1,0 +1,88 @@
+import ./driver { Driver, down }
+import ./model
+import ./player { Player }
+import ./samples { Sample, club }
+
+data ShownOffer { off: Text, on: Text, points: Text }
+
+// Looks from "Off" onward, since the board's own "Points" can show beside the dialog.
+fn column_of(line: Str, title: Str) -> Size {
+  board = line.cut_text("Off").0
+  board.char_count() + line[board.size..].cut_text(title).0.char_count()
+}
+
+fn cell(line: Str, from: Size, to: Size) -> Text {
+  line.char_list()[from..to].map(char => "{char}").join("")
+}
+
+// Reads the offers on the screen, by the titles of their columns.
+fn shown_offers(screen: Str) -> List<ShownOffer> {
+  lines = screen.lines()
+  at = lines.find_where(line => line.contains("Off") and line.contains("Points")) else return []
+  (off, on, points) =
+    (column_of(lines[at], "Off"), column_of(lines[at], "On"), column_of(lines[at], "Points"))
+  var offers = List<ShownOffer>()
+  for line in lines[at + 1..] {
+    if not cell(line, off, on).starts_with("#") { break }
+    offers.push(ShownOffer {
+      off: cell(line, off, on),
+      on: cell(line, on, points),
+      points: cell(line, points, points + "Points".size).trim(),
+    })
+  }
+
+  offers
+}
+
+// Long names, and shirts that take two digits and aren't in the squad's order.
+fn with_long_labels(take plan: Plan) -> Plan {
+  var renamed = plan
+  for at, player in copy renamed.players {
+    renamed.update_player(at, Player { ..player, shirt: 90 - at, name: player.name.repeat(12) })
+  }
+
+  renamed
+}
+
+// Opens the offers for a player in a shift, chooses one, and compares what it said with what it
+// did.
+fn expect_offer_is_as_shown(plan: Plan, at: Size, player: Size, choice: Size, columns: Int) {
+  var coach = Driver(plan, size: (columns, 30))
+  offers = shown_offers(coach.press("l".repeat(at) + "j".repeat(player) + "\r"))
+  from = plan.shifts[at].lineup
+  expect offers.is_empty() == not model.legal_lineups(plan).any(group => {
+    model.changed(from, group) <= 2 and group.has(player) != from.has(player)
+  })
+
+  if offers.is_empty() { return }
+
+  row = choice % offers.size
+  _ = coach.press(down.repeat(row) + "\r")
+  four = coach.state.plan.shifts[at].lineup
+  expect model.follow(plan, from, off: offers[row].off, on: offers[row].on) == four[..]
+  expect four.has(player) != from.has(player) and model.total(plan, four) <= plan.limit_half_points
+  expect offers[row].points == model.points_text(model.total(plan, four))
+}
+
+type Columns = Int where 36 <= it <= 100
+
+test "the offer that's chosen makes just the changes in its Off and On columns" (
+  sample: Sample,
+  shift: u8,
+  player: u8,
+  choice: u8,
+  columns: Columns,
+) {
+  plan = with_long_labels(sample.plan())
+  expect_offer_is_as_shown(
+    plan,
+    shift % plan.shifts.size,
+    player % plan.players.size,
+    choice,
+    columns,
+  )
+}
+
+test "a long name doesn't hide the other half of a pair on a narrow screen" {
+  expect_offer_is_as_shown(with_long_labels(club()), 0, 3, 0, each(36, 50, 64, 80))
+}

@@ -60,8 +60,10 @@ fn handle_keys(edit state: App) {
 fn shift_details(state: App) {
   color = status_color(wording.status(state.plan, state.shift))
   ui.label(wording.shift_heading(state.plan, state.shift), style: Style { color, bold: true })
-  ui.with_size(height: :fixed(4), (columns, _) => {
-    for line in card.fallback_lines(state.plan, state.lineup(), columns) { ui.label(line) }
+
+  // A line that's too wide even without names is wrapped, since cutting it would hide a change.
+  ui.with_size(height: :fit, (columns, _) => {
+    for line in card.fallback_lines(state.plan, state.lineup(), columns) { ui.text(line) }
   })
 }
 

@@ -107,6 +107,14 @@ test "twelve players and the fallbacks for the cursor's shift fit on a standard 
   expect shows(screen, "Lose #4 Di -> on #7 Gus, #8 Hal; also off #3 Cy (8.0)")
 }
 
+test "the longest fallback is shown whole on a narrow screen too" {
+  var coach =
+    Driver(plan_with([1, 5, 5, 5, 7, 7, 7, 7, 7, 4, 4, 4, 4]), size: (each(80, 60, 36), 24))
+  words = coach.press("").words().list().join(" ")
+  expect words.contains("-> on #10, #11, #12, #13; also off #2, #3, #4 (8.0)")
+  expect words.contains("Lose #4 ")
+}
+
 test "a lineup is copied to another shift, as a draft" {
   var coach = Driver(club())
   expect coach.press("v").contains("copy a lineup first")

@@ -1,8 +1,10 @@
 // The state of the interface, and what the coach can do to it. Nothing here draws or uses a port.
 import ./forms { Mistake, PlayerForm }
-import ./lineup { Lineup, plays, swapped }
-import ./plan { Plan, Refusal }
-import ./substitutions { Move }
+import ./lineup { Lineup, is_legal, plays, swapped }
+import ./plan {
+  Plan, Refusal, can_resize, is_approval_set, is_lineup_set, is_removed, is_resized, is_split,
+}
+import ./substitutions { Move, is_offerable }
 
 pub table Screen | key: Char | title: Str {
   board          | '1'       | "Board"
@@ -83,7 +85,20 @@ fn App.change(edit self, make: fn(edit Plan) fails Refusal | Mistake) -> Bool {
   true
 }
 
+// A change to the plan is the next thing that undo takes back, and nothing else counts as one.
+spec fn is_undoable(before: App, after: App) -> Bool {
+  if after.plan == before.plan { return after.history == before.history }
+  version = after.history.last() else return false
+  version.plan == before.plan and after.history == before.history + [version]
+}
+
 pub fn App.undo(edit self) {
+  claim if (old @history).last() is some(version) {
+    @plan == version.plan and @history + [version] == old @history
+  } else {
+    @plan == old @plan
+  }
+
   version = @history.pop() else return @warn("There's nothing to undo.")
   @shift = version.shift
   @switch_to(version.plan)
@@ -136,6 +151,21 @@ fn explain(refusal: Refusal) -> Text {
 
 // Acts on what was typed into the open dialog.
 pub fn App.submit(edit self) {
+  claim is_undoable(old self, self)
+  claim if old @dialog is some(:offers(offers))
+      and offers.lineups.get(offers.selected) is some(four) {
+    is_lineup_set(old @plan, @plan, old @shift, four)
+  }
+
+  // Whatever is typed or chosen, it approves no lineup on the coach's behalf.
+  claim every at, shift in @plan.shifts {
+    if shift.is_approved {
+      (old @plan.shifts).get(at) is some(before)
+        and before.is_approved
+        and before.lineup == shift.lineup
+    }
+  }
+
   match copy @dialog else return {
     :add_player(form) => if @change((edit next) => next.add_player(form.read())) {
       @player = @plan.players.size - 1
@@ -154,17 +184,32 @@ pub fn App.submit(edit self) {
 }
 
 pub fn App.remove_player(edit self) {
+  claim is_undoable(old self, self)
+  claim @plan == old @plan or @plan.players == (old @plan.players).without(old @player)
+
   at = @player
   _ = @change((edit next) => next.remove_player(at))
 }
 
 pub fn App.toggle_approval(edit self) {
+  claim is_undoable(old self, self)
+  claim (old @plan.shifts).get(old @shift) is some(shift)
+    and is_approval_set(
+      old @plan,
+      @plan,
+      old @shift,
+      not shift.is_approved and is_legal(shift.lineup, @plan.players, @plan.limit_half_points),
+    )
+
   @change_shift((edit next, at) => {
     if next.shifts[at].is_approved { next.withdraw_approval(at) } else { next.approve(at) }
   })
 }
 
 pub fn App.set_lineup(edit self, four: Lineup) {
+  claim is_undoable(old self, self)
+  claim is_lineup_set(old @plan, @plan, old @shift, four)
+
   @change_shift((edit next, at) => next.set_lineup(at, four))
 }
 
@@ -174,14 +219,47 @@ pub fn App.copy_lineup(edit self) {
 }
 
 pub fn App.paste_lineup(edit self) {
+  claim is_undoable(old self, self)
+  claim if old @copied is some(four) {
+    is_lineup_set(old @plan, @plan, old @shift, four)
+  } else {
+    @plan == old @plan
+  }
+
   @set_lineup(@copied else return @warn("Press c to copy a lineup first."))
 }
 
-pub fn App.split_shift(edit self) { @change_shift((edit next, at) => next.split_shift(at)) }
+pub fn App.split_shift(edit self) {
+  claim is_undoable(old self, self)
+  claim if (old @plan.shifts)[old @shift].seconds > 1 {
+    is_split(old @plan, @plan, old @shift)
+  } else {
+    @plan == old @plan
+  }
 
-pub fn App.remove_shift(edit self) { @change_shift((edit next, at) => next.remove_shift(at)) }
+  @change_shift((edit next, at) => next.split_shift(at))
+}
+
+pub fn App.remove_shift(edit self) {
+  claim is_undoable(old self, self)
+  claim if old @plan.shifts.size > 1 {
+    is_removed(old @plan, @plan, old @shift)
+  } else {
+    @plan == old @plan
+  }
+
+  @change_shift((edit next, at) => next.remove_shift(at))
+}
 
 pub fn App.lengthen_shift(edit self, seconds: Int) {
+  spec wanted = (old @plan.shifts)[old @shift].seconds + seconds
+  claim is_undoable(old self, self)
+  claim if can_resize(old @plan.shifts, old @shift, wanted) {
+    is_resized(old @plan, @plan, old @shift, wanted)
+  } else {
+    @plan == old @plan
+  }
+
   @change_shift((edit next, at) => next.resize_shift(at, next.shifts[at].seconds + seconds))
 }
 
@@ -197,6 +275,12 @@ fn App.set_game_length(edit self, typed: Str) {
 // Returns who goes off and who comes on if this player is swapped with the held one. That takes one
 // from the court and one from the bench.
 pub fn App.swap_with_held(self, player: Size) -> (Size, Size)? {
+  claim (result is not none)
+    == (@held is some(held) and @lineup().has(held) != @lineup().has(player))
+  claim if result is some((off, on)) {
+    @lineup().has(off) and ((@held == off and player == on) or (@held == on and player == off))
+  }
+
   held = try @held
   if plays(@lineup(), held) == plays(@lineup(), player) { return none }
   if plays(@lineup(), held) { (held, player) } else { (player, held) }
@@ -205,6 +289,20 @@ pub fn App.swap_with_held(self, player: Size) -> (Size, Size)? {
 // Picks up the cursor's player, or swaps them with the one who's held. A swap that doesn't fit
 // opens the pairs that would pay for it.
 pub fn App.pick(edit self) {
+  claim is_undoable(old self, self)
+
+  // The swap is made if it fits. Otherwise the plan is left alone, and the coach gets the offers.
+  claim if (old self).swap_with_held(old @player) is some((off, on)) {
+    four = swapped((old self).lineup(), off, on)
+    if is_legal(four, @plan.players, @plan.limit_half_points) {
+      is_lineup_set(old @plan, @plan, old @shift, four)
+    } else {
+      @plan == old @plan and is_offering(self, Move { off, on })
+    }
+  } else {
+    @plan == old @plan
+  }
+
   (off, on) = @swap_with_held(@player) else {
     @held = if @held == @player { none } else { @player }
     return
@@ -216,7 +314,21 @@ pub fn App.pick(edit self) {
 
 // Offers the ways to take the cursor's player off, or to bring them on.
 pub fn App.suggest(edit self) {
+  claim @plan == old @plan and @shift == old @shift and @player == old @player
+  claim is_offering(
+    self,
+    if @lineup().has(@player) { Move { off: @player } } else { Move { on: @player } },
+  )
+
   @offer(if plays(@lineup(), @player) { Move { off: @player } } else { Move { on: @player } })
+}
+
+// The dialog lists just the substitutions that make this move in the cursor's shift.
+spec fn is_offering(app: App, move: Move) -> Bool {
+  shift = app.plan.shifts.get(app.shift) else return false
+  app.dialog is some(:offers(offers)) and offers.move == move and every four: Lineup {
+    offers.lineups.has(four) == is_offerable(app.plan, shift.lineup, move, four)
+  }
 }
 
 fn App.offer(edit self, move: Move, over_limit: Lineup? = none) {

@@ -53,7 +53,7 @@ pub fn Plan.half_points(self, four: Lineup) -> Int { lineup.half_points(four, @p
 pub fn Plan.fits(self, four: Lineup) -> Bool { fits(four, @players, @limit_half_points) }
 
 // The squad, the limit and the game's length are the same in both plans.
-pub spec fn has_same_setup(plan: Plan, other: Plan) -> Bool {
+spec fn has_same_setup(plan: Plan, other: Plan) -> Bool {
   plan.players == other.players
     and plan.limit_half_points == other.limit_half_points
     and plan.game_minutes == other.game_minutes
@@ -147,13 +147,8 @@ pub fn Plan.remove_player(edit self, at: Size) {
 pub fn Plan.approve(edit self, at: Size) {
   require at < @shifts.size
 
-  claim has_same_setup(self, old self)
   claim succeeds == is_legal((old @shifts)[at].lineup, @players, @limit_half_points)
-  claim if succeeds {
-    @shifts == (old @shifts).with_item_at(at, Shift { ..(old @shifts)[at], is_approved: true })
-  } else {
-    self == old self
-  }
+  claim if succeeds { is_approval_set(old self, self, at, true) } else { self == old self }
 
   if not @fits(@shifts[at].lineup) { fail Refusal.over_limit }
   @shifts[at].is_approved = true
@@ -162,10 +157,15 @@ pub fn Plan.approve(edit self, at: Size) {
 pub fn Plan.withdraw_approval(edit self, at: Size) {
   require at < @shifts.size
 
-  claim has_same_setup(self, old self)
-  claim @shifts == (old @shifts).with_item_at(at, Shift { ..(old @shifts)[at], is_approved: false })
+  claim is_approval_set(old self, self, at, false)
 
   @shifts[at].is_approved = false
+}
+
+pub spec fn is_approval_set(before: Plan, after: Plan, at: Size, is_approved: Bool) -> Bool {
+  shift = before.shifts.get(at) else return false
+  has_same_setup(after, before)
+    and after.shifts == before.shifts.with_item_at(at, Shift { ..shift, is_approved })
 }
 
 // What the coach approved was the old lineup, so a different one is a draft.

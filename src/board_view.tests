@@ -1,5 +1,6 @@
 import ./driver { Driver, down, escape, right, shows }
-import ./samples { club, plan_with }
+import ./model
+import ./samples { Sample, club, plan_with }
 
 test "the board shows who plays each shift, and its points" {
   var plan = club()
@@ -132,4 +133,49 @@ test "changes are undone one at a time, and refused ones don't count" {
   expect shows(coach.press("aL7\raslllxuu"), "Shift 1 0:00-8:00 8.0 of 7.0")
   expect shows(coach.press("u"), "8.0 of 8.0 approved")
   expect coach.press("uu").contains("nothing to undo") and coach.state.plan == club()
+}
+
+test "each key acts on the cursor's shift, wherever that is" (sample: Sample, shift: u8) {
+  var plan = sample.plan()
+  plan.set_game_minutes(3)
+  at = shift % plan.shifts.size
+  for keys in ["a", "s", "x", "+", "-", "t0:02\r", "v"] {
+    var expected = copy plan
+    match keys {
+      "a" => expected.approve(at)
+      "s" => expected.split_shift(at)
+      "x" => expected.remove_shift(at)
+      "+" => expected.resize_shift(at, plan.shifts[at].seconds + 30)
+      "-" => expected.resize_shift(at, plan.shifts[at].seconds - 30)
+      "v" => expected.set_lineup(at, plan.shifts[0].lineup)
+      else => expected.resize_shift(at, 2)
+    } catch _ {}  // A change that's refused leaves the plan as it was.
+
+    var coach = Driver(plan)
+    _ = coach.press("c" + "l".repeat(at) + keys)
+    expect coach.state.plan == expected
+  }
+}
+
+test "the board shows the plan, however it's scrolled" (sample: Sample, shift: u8, player: u8) {
+  plan = sample.plan()
+  (at, row) = (shift % plan.shifts.size, player % plan.players.size)
+  four = plan.shifts[at].lineup
+  var coach = Driver(plan, size: (60, 18))
+  screen = coach.press("l".repeat(at) + "j".repeat(row))
+
+  member = plan.players[row]
+  line = screen.lines().first_where(each => each.contains("[")) else panic("there's no cursor")
+  expect shows(line, "{member.shirt} {member.name} {model.points_text(member.half_points)}")
+  expect shows(line, if four.has(row) { "[ ■■■ ]" } else { "[ · ]" })
+
+  played = clock.text(model.trail(plan, row).count("x"))
+  spell = workload.spell_before(plan, at, row).map(last => {
+    " {if last.is_on_court { "on" } else { "off" }} {clock.text(last.seconds)}"
+  })
+
+  expect line.words().list().join(" ").ends_with(" {played}{spell else ""}")
+
+  expect screen.contains(wording.shift_heading(plan, at))
+  for fallback in card.fallback_lines(plan, four, 60) { expect screen.contains(fallback) }
 }

@@ -1,6 +1,6 @@
 import ./driver { Driver, escape, shows }
 import ./plan { Plan }
-import ./samples { club }
+import ./samples { Sample, club }
 
 test "a player is added" {
   var coach = Driver(Plan.new())
@@ -42,4 +42,22 @@ test "only a player who's in no shift is removed" {
   var coach = Driver(club())
   expect coach.press("2x").contains("That player is in shift 1.")
   expect not coach.press("jjjjjjjx").contains("Hal") and coach.state.player == 6
+}
+
+test "each player's row and teammates show their own times" (sample: Sample, choice: u8) {
+  plan = sample.plan()
+  at = choice % plan.players.size
+  var coach = Driver(plan)
+  screen = coach.press("2" + "j".repeat(at))
+  for other, player in plan.players {
+    times = [
+      clock.text(workload.seconds_played(plan)[other]),
+      time_or_dash(workload.longest_run(plan, other)),
+      time_or_dash(workload.shortest_rest(plan, other)),
+    ]
+    expect shows(screen, "{player.name} {points.text(player.half_points)} {times.join(" ")}")
+
+    together = clock.text(workload.seconds_together(plan, at, other))
+    expect shows(screen, "{player.label()} {together}") == (other != at)
+  }
 }

@@ -2,7 +2,8 @@ import ./driver { Driver, escape }
 import ./model
 import ./plan { Plan }
 import ./plan_file
-import ./samples { club, plan_with }
+import ./samples { Sample, club, plan_with }
+import ./substitutions
 import ./workload
 
 test "? lists the keys" {
@@ -47,4 +48,34 @@ test "any keys on any screen keep the rules, and can all be undone" (
 
   _ = coach.press(escape + "u".repeat(coach.state.history.size))
   expect coach.state.plan == start
+}
+
+// A player's shirt can be edited, so they're known by their position, unless a removal has moved
+// it.
+fn approved_lineups(plan: Plan, by_shirt: Bool) -> Set<List<Int>> {
+  Set.of(plan.shifts.filter(shift => shift.is_approved).map(shift => {
+    shift.lineup.map(player => if by_shirt { Int(plan.players[player].shirt) } else { Int(player) })
+  }))
+}
+
+test "no key but a or u approves a lineup, and open offers are never out of date" (
+  sample: Sample,
+  choices: [u8; 40],
+) {
+  var coach = Driver(sample.plan())
+  _ = coach.press("al".repeat(sample.stints.size) + "h".repeat(sample.stints.size / 2))
+  for choice in choices {
+    keys = inputs[choice % inputs.size]
+    before = copy coach.state.plan
+    _ = coach.press(keys)
+    if keys is not "a" | "u" {
+      by_shirt = coach.state.plan.players.size < before.players.size
+      expect approved_lineups(before, by_shirt)
+        .has_all(approved_lineups(coach.state.plan, by_shirt))
+    }
+
+    if coach.state.dialog is some(:offers(shown)) {
+      expect shown.lineups == substitutions.offers(coach.state.plan, coach.state.shift, shown.move)
+    }
+  }
 }

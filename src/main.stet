@@ -12,6 +12,9 @@ import ./card
 import ./plan_file { PlanFile }
 import ./view
 
+// There's only one way to change a file, and its claims say what it may replace.
+claim never uses files except [files.read, io.sync_parent, PlanFile.save]
+
 // Plans wheelchair rugby lineups that stay within the classification limit, and keeps them in FILE.
 data Options {
   file: cli.File,

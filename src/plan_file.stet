@@ -18,7 +18,15 @@ pub type PlanFile {
 pub fn open(path: Path) -> (PlanFile, Plan) {
   contents = file_changes.snapshot(path).bytes
   plan = if contents is some(bytes) { decode(bytes) } else { Plan.new() }
-  (PlanFile { path, saved: plan, own_versions: [contents] }, plan)
+
+  // A run that was killed as it saved can leave a plan that a power loss would still take back. If
+  // that can't be ruled out, the plan is saved again.
+  var saved: Plan? = plan
+  if contents is not none {
+    io.sync_parent(path) catch _ { saved = none }
+  }
+
+  (PlanFile { path, saved, own_versions: [contents] }, plan)
 }
 
 // This tests the plan's claims, so a file that was edited by hand can't break them.
@@ -30,6 +38,22 @@ pub fn PlanFile.holds(self, plan: Plan) -> Bool { @saved is some(saved) and save
 
 // Fails with `changed` rather than overwrite what someone else has saved.
 pub fn PlanFile.save(edit self, plan: Plan) {
+  claim never uses files except [file_changes.snapshot, file_changes.Snapshot.replace_if_unchanged]
+  claim before file_changes.Snapshot.replace_if_unchanged(replaced, path, written) {
+    path == old @path and (old @own_versions).has(replaced.bytes) and written == encode(plan).bytes
+  }
+
+  // Nobody else's version is ever taken for one of this run's.
+  claim @path == old @path and every version in @own_versions {
+    (old @own_versions).has(version) or (version is some(written) and written == encode(plan).bytes)
+  }
+
+  // The plan only counts as saved once it has been written.
+  claim succeeds == @holds(plan)
+  claim if succeeds {
+    (old self).holds(plan) or file_changes.Snapshot.replace_if_unchanged returned _
+  }
+
   if @holds(plan) { return }
 
   seen = file_changes.snapshot(@path)

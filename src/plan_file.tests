@@ -47,6 +47,41 @@ test "once the disk works again, a failed save doesn't stop the next one" {
   expect open("plan.json").1 == club()
 }
 
+test "a crash or a power loss leaves the last plan that was saved, or the one being saved" {
+  var file = open("plan.json").0, changed = club()
+  file.save(club())
+  changed.approve(0)
+  is_saved = simulate(() => sim.with_crashes(() => {
+    {
+      var reopened = open("plan.json").0
+      reopened.save(changed)
+      true
+    } catch _ {
+      false
+    }
+  }))
+
+  Disk.restart(Sim.below(9))
+  found = open("plan.json").1
+  expect found == changed or (found == club() and not is_saved)
+}
+
+test "what someone else has saved is left alone, even after a save that failed" {
+  var file = open("plan.json").0, plan = club()
+  if each(true, false) { file.save(plan) }
+  plan.set_limit(10)
+  simulate(() => file.save(plan) catch _ {})
+
+  theirs = each("", "shopping list", encode(Plan.new()))
+  io.save("plan.json", theirs)
+  plan.set_limit(11)
+  for _ in 0..2 {
+    expect file.save(plan) fails io.Error { reason: :changed, .. }
+  }
+
+  expect io.read_text("plan.json") == theirs
+}
+
 const example: [u8] = embed "../example.json"
 
 expect decode(example).shifts.size == 7

@@ -24,6 +24,7 @@ pub fn find(plan: Plan, from: Lineup, lost: Size) -> Lineup? {
   for a in 0..size {
     for b in a + 1..size {
       for c in b + 1..size {
+        // Skipping these three passes over no lineup that's better.
         invariant is_best_so_far(plan, from, lost, best, (a, b, c, 0))
 
         if is_hopeless(plan, from, best, a, b, c) { continue }

@@ -133,9 +133,9 @@ pub fn shortest_rest(plan: Plan, player: Size) -> Int? {
   var shortest: Int? = none, rest = 0, has_played = false
   spec var from = 0
   for at, shift in plan.shifts {
+    // The answer is right for the shifts so far, and `rest` is the time off since shift `from`.
     invariant is_shortest_rest(plan.shifts, player, at, shortest)
     invariant 0 <= from <= at and rest == duration(plan.shifts, from, at)
-    invariant (from == at) == (rest == 0) and rest >= 0
     invariant from == at or is_unbroken(plan.shifts, player, from, at, false)
     invariant has_played == (from > 0) and (from == 0 or plan.shifts[from - 1].lineup.has(player))
 

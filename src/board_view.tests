@@ -88,7 +88,8 @@ test "shifts are split, timed and removed" {
 
 test "a shorter game says what it dropped" {
   var coach = Driver(club())
-  expect coach.press("lllG{each("0", "1000", "20:30")}\r").contains("1 to 999 whole minutes")
+  expect coach.press("lllG{each("0", "1000", "20:30", "long")}\r")
+    .contains("1 to 999 whole minutes")
   screen = coach.press("\x1512\r")
   expect screen.contains("Dropped 2 shifts") and shows(screen, "Shift 2 8:00-12:00")
 }
@@ -178,4 +179,24 @@ test "the board shows the plan, however it's scrolled" (sample: Sample, shift: u
 
   expect screen.contains(wording.shift_heading(plan, at))
   for fallback in card.fallback_lines(plan, four, 60) { expect screen.contains(fallback) }
+}
+
+test "each column in sight has its own shift's start, points and mark" (sample: Sample, shift: u8) {
+  plan = sample.plan()
+  at = shift % plan.shifts.size
+  var coach = Driver(plan, size: (60, 18))
+  screen = coach.press("l".repeat(at) + "a")
+  in_sight = screen.lines()[1].words().filter_map(word => word.to_int()).map(number => number - 1)
+  expect in_sight.has(at)
+
+  var starts = "Starts", totals = "Points", marks = List<Text>()
+  for each in in_sight {
+    total = model.total(plan, plan.shifts[each].lineup)
+    starts.add(" {clock.text(plan.start(each))}")
+    totals.add(" {model.points_text(total)}")
+    marks.push(if total > sample.limit { "OVER" } else if each == at { "OK" } else { "draft" })
+  }
+
+  expect shows(screen, "{starts} mins") and shows(screen, "{totals} 4:00")
+  expect shows(screen, marks.join(" "))
 }

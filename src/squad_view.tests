@@ -32,6 +32,13 @@ test "the squad shows minutes, runs, rest and time with the selected player" {
   expect screen.contains("Minutes total 128:00, four times 32:00")
 }
 
+test "the teammates who share the most time come first" {
+  var coach = Driver(club())
+  screen = coach.press("l jjjj 2kkk")
+  listed = screen.split('#').list()[2..].map(rest => rest.words().get(1) else "")
+  expect listed == ["Cy", "Di", "Ann", "Ed", "Flo", "Gus", "Hal"]
+}
+
 test "a player is reclassified, and the coach is told what that withdrew" {
   var coach = Driver(club())
   screen = coach.press("a2jjj\r\r\r\x151\r")

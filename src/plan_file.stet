@@ -16,6 +16,12 @@ pub type PlanFile {
 
 // A missing file is a new plan, and isn't created until that changes.
 pub fn open(path: Path) -> (PlanFile, Plan) {
+  claim if succeeds {
+    result.0.path == path and any file_changes.snapshot(from, _) returned seen {
+      from == path and result.0.own_versions == [seen.bytes]
+    }
+  }
+
   contents = file_changes.snapshot(path).bytes
   plan = if contents is some(bytes) { decode(bytes) } else { Plan.new() }
 

@@ -185,7 +185,11 @@ pub fn App.submit(edit self) {
 
 pub fn App.remove_player(edit self) {
   claim is_undoable(old self, self)
-  claim @plan == old @plan or @plan.players == (old @plan.players).without(old @player)
+  claim if (old @plan.shifts).any(shift => shift.lineup.has(old @player)) {
+    @plan == old @plan
+  } else {
+    @plan.players == (old @plan.players).without(old @player)
+  }
 
   at = @player
   _ = @change((edit next) => next.remove_player(at))

@@ -8,6 +8,8 @@ pub type Lineup = [Size; 4] where it[0] < it[1] < it[2] < it[3], "must be four p
 pub const first_four: Lineup = [0, 1, 2, 3]
 
 pub fn plays(four: Lineup, player: Int) -> Bool {
+  claim result == four.any(each => each == player)
+
   four[0] == player or four[1] == player or four[2] == player or four[3] == player
 }
 

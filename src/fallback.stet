@@ -23,8 +23,12 @@ pub fn find(plan: Plan, from: Lineup, lost: Size) -> Lineup? {
   var best: Candidate? = none
   for a in 0..size {
     for b in a + 1..size {
+      // Skipping these two passes over no lineup that's better.
+      invariant is_best_so_far(plan, from, lost, best, (a, b, 0, 0))
+
+      if needs_more_changes(from, best, a, b) { continue }
       for c in b + 1..size {
-        // Skipping these three passes over no lineup that's better.
+        // Nor does skipping these three.
         invariant is_best_so_far(plan, from, lost, best, (a, b, c, 0))
 
         if is_hopeless(plan, from, best, a, b, c) { continue }
@@ -82,6 +86,17 @@ spec fn in_squad_order(four: Lineup) -> (Int, Int, Int, Int) {
 
 // A lower rank is better, and it begins with the number of changes.
 data Candidate { lineup: Lineup, rank: (Int, Int, Int) }
+
+// Says whether these two already need more changes than the best lineup.
+fn needs_more_changes(from: Lineup, best: Candidate?, a: Size, b: Size) -> Bool {
+  claim every four: Lineup {
+    if result and (four[0], four[1]) == (a, b) {
+      best is some(leader) and leader.rank.0 < replaced_count(from, four)
+    }
+  }
+
+  best is some(leader) and newcomer(from, a) + newcomer(from, b) > leader.rank.0
+}
 
 // Says whether these three are already over the limit, or need more changes than the best lineup.
 fn is_hopeless(plan: Plan, from: Lineup, best: Candidate?, a: Size, b: Size, c: Size) -> Bool {

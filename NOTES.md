@@ -11,7 +11,9 @@
 3. My players' minutes add up to four times the game's length.
 4. A substitution that I'm offered fits the limit, and makes the move that I asked for.
 5. A fallback fits the limit, leaves out the player I've lost, and changes as few players as possible. It says that there's none only when there's none.
-6. My saved plan is never lost or overwritten by mistake.
+6. If I make the changes that an offer or the card names, I get the lineup that it means.
+7. No lineup is approved unless I approved it.
+8. My saved plan is never lost or overwritten by mistake.
 
 ## Other rules
 - A new plan has a limit of 8.0 and lasts 32 minutes. It has no shifts until the fourth player is added, and then those four are drafted for four equal quarters.
@@ -24,6 +26,7 @@
 - Offers list singles before pairs, and then the most points first.
 - Of the fallbacks that change the fewest players, the one with the most points wins, then the four with the fewest planned minutes, and then the order of the squad. A fallback treats everyone else in the squad as available, and covers that one shift.
 - The card includes shifts that aren't approved, marked DRAFT or OVER THE LIMIT.
+- Where a line is too wide, names are cut or left out before any shirt is. A fallback under the board wraps if its shirts alone don't fit. On a terminal of 36 columns or more, an offer shows both shirts of a pair.
 - "Max run" is a player's longest unbroken time on court. "Min rest" is their shortest break between two such runs.
 - Undo goes back as far as the start of this run of the program.
 - A file that isn't a valid plan is left alone, and so is one that someone else has changed since it was opened. While the plan can't be saved, the screen says so and it's tried again every 2 seconds. If it still can't be at the end, the plan is printed and the exit code is 1.

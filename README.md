@@ -47,13 +47,44 @@ To start with your own squad, name a file that doesn't exist yet. Every change i
 | Squad | `n`, Enter, `x` | Add, edit or remove a player |
 
 ## What's proved
-- No approved lineup is over the limit, counted in half points, and any lineup within it can be approved. Changing the limit or a class withdraws just the approvals that it puts over.
-- Every player in a shift is in the squad. That a lineup's four all differ is checked whenever one is made.
-- Once the squad has four players, each one's minutes are the sum of their shifts, and together they total four times the game's length.
-- The substitutions found for a move are all those that make it by changing one or two players within the limit, and no others.
-- A fallback is within the limit and leaves out the lost player, and no such lineup changes fewer players. None is found only when none exists.
+Each proof is about a call that returns. None says that the program can't panic.
 
-A plan that's read from a file is checked against the first three rules each time, and refused if it breaks one.
+**The plan**
+- No approved lineup is over the limit, counted in half points, and any lineup within it can be approved. Changing the limit or a class withdraws just the approvals that it puts over.
+- Every player in a shift is in the squad, and no two share a shirt.
+- Setting a lineup, and giving or withdrawing an approval, change that shift and nothing else. A lineup that has changed is a draft.
+- Splitting, timing or removing a shift moves time only as NOTES.md says, and keeps the lineup and approval of every shift that's left. Each is refused just when it would leave no shift, or one with no time, or when there's no other shift to trade time with. A refused change leaves the plan as it was.
+- A new game length keeps just the shifts that start before it ends, and retimes only the last of them.
+
+**The board's actions**
+- A swap, a chosen offer, a paste, an approval, a split, a removal and a step of time act on the cursor's shift. A swap is made if it fits, and otherwise opens the offers for that move. Submitting a dialog never approves a lineup.
+- Each of those that changes the plan is the next thing that undo takes back, as is a change to the squad, the limit or a length.
+- These proofs start at the action. Which key runs which action, and what's done with a value that you type, are only tested.
+
+**Minutes, rest and time together**
+- Once the squad has four players, each one's minutes are the sum of their shifts, and together they total four times the game's length. Two players' time together is the sum of the shifts that they share.
+- A player's longest run and shortest rest each really occur, and none is longer or shorter. The spell before a shift goes back to when they last came on or off, or to the start.
+- These proofs stop at the number. Where it's drawn on a screen is only tested.
+
+**Offers and fallbacks**
+- The substitutions found for a move are all those that make it by changing one or two players within the limit, and no others. Singles come first, and then the most points.
+- The text of an offer's Off and On cells gives the shirts of just the players who move, and its Points cell gives the new total. The names beside the shirts, and fitting the cells on the screen, are only tested.
+- A fallback is within the limit and leaves out the lost player, and no such lineup changes fewer players. Ties go by points, then minutes, then the order of the squad. None is found only when none exists.
+
+**The bench card**
+- `--card` prints every shift of the plan that it read, once and in order, with the right times, total and verdict.
+- A shift's Court line names its four. Its Off and On lines are there just when the lineup changes, and name just the changes that get there from the shift before.
+- Each of the four has a Lose line, which begins with their shirt. It ends with the changes that make their fallback and its total, or with NO FALLBACK just when none exists. The same goes for the lines under the board.
+- The lost player's name, the card's first two lines and its table of minutes are only tested.
+
+**Saving**
+- Only a save writes to a file. It only asks to replace contents that this run read or tried to write, and it only succeeds if the plan was already saved or the write worked. The check and the write themselves are the standard library's.
+
+## What's checked as it runs
+- That a lineup's four all differ is checked whenever one is made.
+- A plan that's read from a file is refused if an approved lineup is over the limit, a shift has an unknown player, two players share a shirt, or the shifts don't add up to the game.
 
 ## What's only tested
-Reading the points and times that you type, the keys, the screens and the card's wording, the order of offers, the choice between equally small fallbacks, rest and time together, which shift gains or loses time, undo, and saving. The tests compare offers and fallbacks with a plain model, press random keys, check the printed card for squads of up to 100, and save with a failing disk and with two copies running.
+Besides the parts named above: reading the points and times that you type, that no offer is listed twice, the messages, that a saved plan reads back the same, and that every change is saved.
+
+On generated plans, the tests compare offers and fallbacks with a plain model, time each player second by second, follow the card and the offers as a coach would, and press random keys. They also check the printed card for squads of up to 100, and save with a failing disk, through crashes and power losses, and with two copies running.

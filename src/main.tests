@@ -96,6 +96,19 @@ test "a failed save is shown until a retry works" with scenarios {
   })
 }
 
+test "undo doesn't make a plan count as saved, once someone else has replaced the file"
+    with scenarios {
+  with_club_saved(() => {
+    program = start()
+    press(program, "L9\r", "Limit 9.0")
+    write_file("plan.json", plan_file.encode(club()))
+    press(program, "a", "Not saved")
+    program.type_text("uq")
+    expect program.wait_for_exit(1s) == 1 and saved_plan() == club()
+    expect program.terminal_output().contains("\"limit_half_points\":18")
+  })
+}
+
 test "a file that isn't a plan is left alone" with scenarios {
   scenarios.run(main, autostart: false, () => {
     write_file("plan.json", "shopping list")

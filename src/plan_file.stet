@@ -60,6 +60,11 @@ pub fn PlanFile.save(edit self, plan: Plan) {
     (old self).holds(plan) or file_changes.Snapshot.replace_if_unchanged returned _
   }
 
+  // No other plan counts as saved, not even one that did before this call.
+  claim every other: Plan {
+    if @holds(other) { other == plan }
+  }
+
   if @holds(plan) { return }
 
   seen = file_changes.snapshot(@path)

@@ -7,7 +7,7 @@ import ./plan { Plan }
 pub type PlanFile {
   path: Path,
   // The plan that the file is known to hold. It's none after a failed save, which may have been
-  // written or not.
+  // written or not, or may have found someone else's work there.
   saved: Plan?,
   // What this run last read or saved, and what it has tried to save since. Anything else in the
   // file is someone else's work.
@@ -67,11 +67,11 @@ pub fn PlanFile.save(edit self, plan: Plan) {
 
   if @holds(plan) { return }
 
+  @saved = none
   seen = file_changes.snapshot(@path)
   if not @own_versions.has(seen.bytes) { fail io.error(@path, :changed) }
 
   bytes = encode(plan).into_bytes()
-  @saved = none
   @own_versions = [seen.bytes, bytes]
   seen.replace_if_unchanged(@path, bytes)
   @saved = plan

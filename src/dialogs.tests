@@ -86,3 +86,9 @@ test "the offer that's chosen makes just the changes in its Off and On columns" 
 test "a long name doesn't hide the other half of a pair on a narrow screen" {
   expect_offer_is_as_shown(with_long_labels(club()), 0, 3, 0, each(36, 50, 64, 80))
 }
+
+test "j and k move through the offers" {
+  var coach = Driver(club())
+  _ = coach.press("\rjjjk\r")
+  expect coach.state.lineup() == [1, 2, 3, 6]
+}

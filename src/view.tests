@@ -1,3 +1,4 @@
+import extra/term_ui as ui
 import ./driver { Driver, escape }
 import ./model
 import ./plan { Plan }
@@ -77,5 +78,25 @@ test "no key but a or u approves a lineup, and open offers are never out of date
     if coach.state.dialog is some(:offers(shown)) {
       expect shown.lineups == substitutions.offers(coach.state.plan, coach.state.shift, shown.move)
     }
+  }
+}
+
+table arrow_for(letter: Char) -> Str {
+  'k'  => "\x1b[A"
+  'j'  => "\x1b[B"
+  'l'  => "\x1b[C"
+  else => "\x1b[D"
+}
+
+test "h, j, k and l do what the arrows do, wherever nothing is being typed" {
+  // The board, a held player, both kinds of offers, the squad, the card and the list of keys.
+  place = each("", " ", "\r", "j jjj ", "2", "3", "?")
+  var by_letter = Driver(club()), by_arrow = Driver(club())
+  expect by_letter.press(place) == by_arrow.press(place)
+
+  // These go past each end of every list.
+  for letter in ("kh" + "j".repeat(25) + "kklllllhk").chars {
+    expect by_letter.press("{letter}") == by_arrow.press(arrow_for(letter))
+    expect ui.highlighted_text(by_letter.frame()) == ui.highlighted_text(by_arrow.frame())
   }
 }

@@ -158,9 +158,7 @@ test "each key acts on the cursor's shift, wherever that is" (sample: Sample, sh
   }
 }
 
-test "the board shows the plan, however it's scrolled" (sample: Sample, shift: u8, player: u8) {
-  plan = sample.plan()
-  (at, row) = (shift % plan.shifts.size, player % plan.players.size)
+fn expect_board_shows(plan: Plan, at: Size, row: Size) {
   four = plan.shifts[at].lineup
   var coach = Driver(plan, size: (60, 18))
   screen = coach.press("l".repeat(at) + "j".repeat(row))
@@ -178,7 +176,26 @@ test "the board shows the plan, however it's scrolled" (sample: Sample, shift: u
   expect line.words().list().join(" ").ends_with(" {played}{spell else ""}")
 
   expect screen.contains(wording.shift_heading(plan, at))
-  for fallback in card.fallback_lines(plan, four, 60) { expect screen.contains(fallback) }
+  for fallback in card.fallback_lines(plan, four, 60) {
+    if fallback.char_count() <= 60 {
+      expect screen.contains(fallback)
+    } else {
+      expect screen.words().list().join(" ").contains(fallback.words().list().join(" "))
+    }
+  }
+}
+
+test "the board shows the plan, however it's scrolled" (sample: Sample, shift: u8, player: u8) {
+  plan = sample.plan()
+  expect_board_shows(plan, shift % plan.shifts.size, player % plan.players.size)
+}
+
+test "the board shows the plan when a fallback is one column too wide" {
+  var plan = plan_with([5, 5, 0, 6, 5, 3, 1, 6, 6])
+  plan.set_limit(14)
+  plan.set_lineup(0, [2, 3, 7, 8])
+  expect card.fallback_lines(plan, [2, 3, 7, 8], 60)[0].char_count() == 61
+  expect_board_shows(plan, 0, 0)
 }
 
 test "each column in sight has its own shift's start, points and mark" (sample: Sample, shift: u8) {

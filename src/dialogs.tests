@@ -1,4 +1,4 @@
-import ./driver { Driver, down }
+import ./driver { Driver, down, shows }
 import ./model
 import ./player { Player }
 import ./samples { Sample, club }
@@ -91,4 +91,11 @@ test "j and k move through the offers" {
   var coach = Driver(club())
   _ = coach.press("\rjjjk\r")
   expect coach.state.lineup() == [1, 2, 3, 6]
+}
+
+test "the tenth offer is in sight when it's selected on a short screen" {
+  var coach = Driver(club(), size: (80, 10))
+  expect shows(coach.press("\r" + down.repeat(9)), "#1 Ann, #2 Bo #5 Ed, #7 Gus 7.0")
+  _ = coach.press("\r")
+  expect coach.state.lineup() == [2, 3, 4, 6]
 }

@@ -1,3 +1,4 @@
+import extra/term_ui as ui
 import ./driver { Driver, down, shows }
 import ./model
 import ./player { Player }
@@ -98,4 +99,19 @@ test "the tenth offer is in sight when it's selected on a short screen" {
   expect shows(coach.press("\r" + down.repeat(9)), "#1 Ann, #2 Bo #5 Ed, #7 Gus 7.0")
   _ = coach.press("\r")
   expect coach.state.lineup() == [2, 3, 4, 6]
+}
+
+test "the selected offer is highlighted and its columns are named, however short the screen is" {
+  plan = club()
+  var coach = Driver(plan, size: (each(36, 80), each(6..=16)))
+  _ = coach.press(each("\r", "j jjj "))
+  some(:offers(offers)) = copy coach.state.dialog else panic("there are no offers")
+  from = Set.of(plan.shifts[0].lineup)
+  for four in offers.lineups {
+    moved = from.union(Set.of(four)).difference(from.intersection(Set.of(four)))
+    frame = coach.frame()
+    expect Set.of(model.named_in(plan, ui.highlighted_text(frame))) == moved
+    expect shows(frame.text(), "Off On Points")
+    _ = coach.press(down)
+  }
 }

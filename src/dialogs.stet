@@ -131,7 +131,7 @@ fn offer_table(plan: Plan, from: Lineup, edit offers: Offers) {
   if ui.is_pressed(:char('k')) { offers.selected = max(offers.selected - 1, 0) }
   if ui.is_pressed(:char('j')) { offers.selected = min(offers.selected + 1, count - 1) }
 
-  height: ui.Length = :fixed(min(count, max_offer_rows) + 1)
+  height: ui.Length = :at_most(min(count, max_offer_rows) + 1)
   offers.selected = ui.table_list(
     "offers",
     offer_columns,

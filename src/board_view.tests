@@ -217,3 +217,10 @@ test "each column in sight has its own shift's start, points and mark" (sample: 
   expect shows(screen, "{starts} mins") and shows(screen, "{totals} 4:00")
   expect shows(screen, marks.join(" "))
 }
+
+test "sixteen minutes on court don't read as one at the edge of a narrow screen" {
+  var coach = Driver(club(), size: (39, 24))
+  screen = coach.press("ll")
+  expect shows(screen, "1 Ann 3.5 [ ■■■ ] 32:00 on")
+  expect not screen.lines().any(line => line.ends_with(" 1"))
+}

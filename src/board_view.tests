@@ -224,3 +224,27 @@ test "sixteen minutes on court don't read as one at the edge of a narrow screen"
   expect shows(screen, "1 Ann 3.5 [ ■■■ ] 32:00 on")
   expect not screen.lines().any(line => line.ends_with(" 1"))
 }
+
+// The numbers in each row of the grid, apart from any that end in an ellipsis.
+fn grid_numbers(state: App, columns: Size) -> List<List<Text>> {
+  var frame = Frame.new((columns, 12))
+  draw_grid(edit frame, state)
+  frame.text().lines().map(line => {
+    line.words()
+      .filter(word => word[0].is_digit() and not word.ends_with("…"))
+      .map(word => "{word}")
+  })
+}
+
+test "at any width, a number on the board is whole or ends in an ellipsis" {
+  var plan = club()
+  plan.set_game_minutes(each(32, 999))
+  plan.set_lineup(1, [1, 2, 3, 4])
+  state = App { ..App.new(plan), shift: each(0..4), held: each(none, some(1)) }
+  whole = grid_numbers(state, 200)
+  for columns in 1..=80 {
+    for row, numbers in grid_numbers(state, columns) {
+      for number in numbers { expect whole[row].has(number) }
+    }
+  }
+}

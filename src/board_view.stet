@@ -99,6 +99,11 @@ fn Layout.shift_column(self, at: Int) -> Int {
 
 fn Layout.player_row(self, player: Int) -> Int { header_rows + player - @players.first }
 
+// Text that runs past the edge ends in an ellipsis, so that 16:00 can't be read as 1.
+fn put(edit frame: Frame, column: Int, row: Int, text: Str, style: Style) {
+  frame.put(column, row, unicode.truncate(text, frame.columns - column), style)
+}
+
 fn draw_grid(edit frame: Frame, state: App) {
   layout = lay_out(state, frame)
   draw_margins(edit frame, state.plan, layout)
@@ -114,17 +119,18 @@ fn draw_grid(edit frame: Frame, state: App) {
 fn draw_workload(edit frame: Frame, state: App, layout: Layout) {
   column = layout.shift_column(layout.shifts.end) + 1
   played = workload.seconds_played(state.plan)
-  frame.put(column, 0, "  Game  Before", muted)
-  frame.put(column, 1, "  mins  shift {state.shift + 1}", muted)
+  put(edit frame, column, 0, "  Game  Before", muted)
+  put(edit frame, column, 1, "  mins  shift {state.shift + 1}", muted)
   for player in layout.players.first..layout.players.end {
     row = layout.player_row(player)
-    frame.put(column, row, clock.text(played[player]).pad_start(6), Style {})
+    put(edit frame, column, row, clock.text(played[player]).pad_start(6), Style {})
     spell = workload.spell_before(state.plan, state.shift, player) else continue
     text = (if spell.is_on_court { "on " } else { "off" }) + clock.text(spell.seconds).pad_start(6)
-    frame.put(column + 8, row, text, Style { dim: not spell.is_on_court })
+    put(edit frame, column + 8, row, text, Style { dim: not spell.is_on_court })
   }
 
-  frame.put(
+  put(
+    edit frame,
     column,
     layout.player_row(layout.players.end),
     clock.text(played.sum()).pad_start(6),
@@ -135,10 +141,10 @@ fn draw_workload(edit frame: Frame, state: App, layout: Layout) {
 // Names the rows above and below the players, and says what has been scrolled out of sight.
 fn draw_margins(edit frame: Frame, plan: Plan, layout: Layout) {
   footer = layout.player_row(layout.players.end)
-  frame.put(3, 0, "Shift" + hidden(layout.shifts, plan.shifts.size, "←", "→"), muted)
-  frame.put(3, 1, "Starts", muted)
-  frame.put(3, footer, "Points", muted)
-  frame.put(2, footer + 1, hidden(layout.players, plan.players.size, "↑", "↓"), muted)
+  put(edit frame, 3, 0, "Shift" + hidden(layout.shifts, plan.shifts.size, "←", "→"), muted)
+  put(edit frame, 3, 1, "Starts", muted)
+  put(edit frame, 3, footer, "Points", muted)
+  put(edit frame, 2, footer + 1, hidden(layout.players, plan.players.size, "↑", "↓"), muted)
 }
 
 fn hidden(shown: Window, count: Size, before: Str, after: Str) -> Text {
@@ -154,7 +160,7 @@ fn draw_player(edit frame: Frame, state: App, layout: Layout, player: Size) {
   name = unicode.fit(member.name, layout.name_width)
   class = points.text(member.half_points).pad_start(4)
   style = Style { reverse: player == state.player }
-  frame.put(0, layout.player_row(player), "{shirt} {name} {class}", style)
+  put(edit frame, 0, layout.player_row(player), "{shirt} {name} {class}", style)
 }
 
 fn draw_shift(edit frame: Frame, state: App, layout: Layout, at: Size) {
@@ -166,20 +172,21 @@ fn draw_shift(edit frame: Frame, state: App, layout: Layout, at: Size) {
   width = layout.shift_width - 1
   footer = layout.player_row(layout.players.end)
 
-  frame.put(column, 0, unicode.center("{at + 1}", width), Style { reverse: at == state.shift })
-  frame.put(column, 1, unicode.center(clock.text(plan.start(at)), width), muted)
+  number = unicode.center("{at + 1}", width)
+  put(edit frame, column, 0, number, Style { reverse: at == state.shift })
+  put(edit frame, column, 1, unicode.center(clock.text(plan.start(at)), width), muted)
   for player in layout.players.first..layout.players.end {
     (text, cell_style) = cell(state, at, player, style)
     row = layout.player_row(player)
-    frame.put(column, row, unicode.center(text, width), cell_style)
+    put(edit frame, column, row, unicode.center(text, width), cell_style)
     if at == state.shift and player == state.player {
-      frame.put(column - 1, row, "[", Style { bold: true })
-      frame.put(column + width, row, "]", Style { bold: true })
+      put(edit frame, column - 1, row, "[", Style { bold: true })
+      put(edit frame, column + width, row, "]", Style { bold: true })
     }
   }
 
-  frame.put(column, footer, unicode.center(points.text(plan.half_points(four)), width), style)
-  frame.put(column, footer + 1, unicode.center(status.mark, width), style)
+  put(edit frame, column, footer, unicode.center(points.text(plan.half_points(four)), width), style)
+  put(edit frame, column, footer + 1, unicode.center(status.mark, width), style)
 }
 
 // While a player is held, each possible partner's cell shows the total after that swap.

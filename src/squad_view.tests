@@ -13,6 +13,7 @@ test "a mistake leaves the form open, to be corrected" {
   (keys, message) = each(
     ("n100\rBo\r1\r", "A shirt number is from 0 to 99."),
     ("n8\r \r1\r", "Type the player's name."),
+    ("n8\r\u{200e}Bo\r1\r", "That name has a hidden character."),
     ("n8\rBo\r1.2\r", "Points go in halves"),
     ("n7\rBo\r1\r", "Ann already wears 7."),
   )

@@ -7,7 +7,8 @@ import ./points { HalfPoints }
 
 pub table Mistake | message: Str {
   bad_shirt       | "A shirt number is from 0 to 99."
-  bad_name        | "Type the player's name."
+  no_name         | "Type the player's name."
+  bad_name        | "That name has a hidden character. Clear it, and type it again."
   bad_points      | "Points go in halves, such as 2 or 2.5, up to 99.5."
   bad_time        | "Type minutes, or minutes and seconds, such as 4 or 4:30."
   bad_game        | "A game is from 1 to 999 whole minutes."
@@ -23,9 +24,14 @@ pub fn PlayerForm.read(self) -> Player {
   number = @shirt.trim().to_int() else fail Mistake.bad_shirt
   Player {
     shirt: Shirt.of(number) else fail Mistake.bad_shirt,
-    name: Name.of(unicode.trim(@name)) else fail Mistake.bad_name,
+    name: read_name(@name),
     half_points: read_points(@class),
   }
+}
+
+fn read_name(typed: Str) -> Name {
+  if typed.is_blank() { fail Mistake.no_name }
+  Name.of(unicode.trim(typed)) else fail Mistake.bad_name
 }
 
 pub fn read_points(typed: Str) -> HalfPoints { points.parse(typed) else fail Mistake.bad_points }

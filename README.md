@@ -59,7 +59,8 @@ Each proof is about a call that returns. None says that the program can't panic.
 **The board's actions**
 - A swap, a chosen offer, a paste, an approval, a split, a removal and a step of time act on the cursor's shift. A swap is made if it fits, and otherwise opens the offers for that move. Submitting a dialog never approves a lineup.
 - Each of those that changes the plan is the next thing that undo takes back, as is a change to the squad, the limit or a length.
-- These proofs start at the action. Which key runs which action, and what's done with a value that you type, are only tested.
+- Submitting a dialog sets the limit, the game's length or the shift's length to the value that was read from it, and no other dialog changes the limit or the game's length. A player's form changes just that player, to what was read from it, and a valid one is only refused for a shirt that's taken.
+- These proofs start at the action. Which key runs which action, and reading the points and times that you type, are only tested.
 
 **Minutes, rest and time together**
 - Once the squad has four players, each one's minutes are the sum of their shifts, and together they total four times the game's length. Two players' time together is the sum of the shifts that they share.
@@ -85,6 +86,6 @@ Each proof is about a call that returns. None says that the program can't panic.
 - A plan that's read from a file is refused if an approved lineup is over the limit, a shift has an unknown player, two players share a shirt, or the shifts don't add up to the game.
 
 ## What's only tested
-Besides the parts named above: reading the points and times that you type, that no offer is listed twice, the messages, that a saved plan reads back the same, and that every change is saved.
+Besides the parts named above: that no offer is listed twice, the messages, that a saved plan reads back the same, and that every change is saved.
 
 On generated plans, the tests compare offers and fallbacks with a plain model, time each player second by second, follow the card and the offers as a coach would, and press random keys. They also check the printed card for squads of up to 100, and save with a failing disk, through crashes and power losses, and with two copies running.

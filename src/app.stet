@@ -1,9 +1,12 @@
 // The state of the interface, and what the coach can do to it. Nothing here draws or uses a port.
+import ./clock
 import ./forms { Mistake, PlayerForm }
 import ./lineup { Lineup, is_legal, plays, swapped }
 import ./plan {
   Plan, Refusal, can_resize, is_approval_set, is_lineup_set, is_removed, is_resized, is_split,
 }
+import ./player { Player }
+import ./points
 import ./substitutions { Move, is_offerable }
 
 pub table Screen | key: Char | title: Str {
@@ -157,6 +160,56 @@ pub fn App.submit(edit self) {
     is_lineup_set(old @plan, @plan, old @shift, four)
   }
 
+  // The limit that lineups are held to is the one that the coach typed.
+  claim @plan.limit_half_points
+    == if old @dialog is some(:limit(typed)) and points.parse(typed) is some(limit) {
+      limit
+    } else {
+      old @plan.limit_half_points
+    }
+
+  // So is the length of the game, or of the cursor's shift.
+  claim @plan.game_minutes
+    == if old @dialog is some(:game_length(typed)) and whole_minutes(typed) is some(minutes) {
+      minutes
+    } else {
+      old @plan.game_minutes
+    }
+
+  claim if old @dialog is some(:shift_length(typed)) {
+    if clock.parse(typed) is some(seconds) and can_resize(old @plan.shifts, old @shift, seconds) {
+      is_resized(old @plan, @plan, old @shift, seconds)
+    } else {
+      @plan == old @plan
+    }
+  }
+
+  // A player's form changes just that player, to the shirt, name and class that were typed.
+  claim @plan.players == old @plan.players
+    or (old @dialog is some(:add_player(form))
+      and @plan.players.last() is some(added)
+      and form.describes(added)
+      and @plan.players == old @plan.players + [added])
+    or (old @dialog is some(:edit_player(form))
+      and @plan.players.get(old @player) is some(edited)
+      and form.describes(edited)
+      and @plan.players == (old @plan.players).with_item_at(old @player, edited))
+
+  // A form that describes a player is only refused if somebody else has that shirt.
+  claim every player: Player {
+    match old @dialog {
+      some(:add_player(form)) => if form.describes(player) {
+        @plan.players.has(player) or (old @plan.players).any(other => other.shirt == player.shirt)
+      }
+      some(:edit_player(form)) => if form.describes(player) {
+        @plan.players.has(player) or any at, other in old @plan.players {
+          at != old @player and other.shirt == player.shirt
+        }
+      }
+      else => true
+    }
+  }
+
   // Whatever is typed or chosen, it approves no lineup on the coach's behalf.
   claim every at, shift in @plan.shifts {
     if shift.is_approved {
@@ -181,6 +234,11 @@ pub fn App.submit(edit self) {
     :help => @dialog = none
     :offers(offers) => if offers.lineups.get(offers.selected) is some(four) { @set_lineup(four) }
   }
+}
+
+spec fn whole_minutes(typed: Str) -> Int? {
+  seconds = try clock.parse(typed)
+  if seconds % 60 == 0 and 60 <= seconds <= 999 * 60 { seconds / 60 } else { none }
 }
 
 pub fn App.remove_player(edit self) {

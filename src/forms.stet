@@ -20,7 +20,19 @@ pub fn PlayerForm.of(player: Player) -> PlayerForm {
   PlayerForm { shirt: "{player.shirt}", name: player.name, class: points.text(player.half_points) }
 }
 
+pub spec fn PlayerForm.describes(self, player: Player) -> Bool {
+  @shirt.trim().to_int() == player.shirt
+    and unicode.trim(@name) == player.name
+    and points.parse(@class) == player.half_points
+}
+
 pub fn PlayerForm.read(self) -> Player {
+  claim if succeeds {
+    @describes(result)
+  } else {
+    every player: Player { not @describes(player) }
+  }
+
   number = @shirt.trim().to_int() else fail Mistake.bad_shirt
   Player {
     shirt: Shirt.of(number) else fail Mistake.bad_shirt,
@@ -30,8 +42,9 @@ pub fn PlayerForm.read(self) -> Player {
 }
 
 fn read_name(typed: Str) -> Name {
-  if typed.is_blank() { fail Mistake.no_name }
-  Name.of(unicode.trim(typed)) else fail Mistake.bad_name
+  name = unicode.trim(typed)
+  if name.is_blank() { fail Mistake.no_name }
+  Name.of(name) else fail Mistake.bad_name
 }
 
 pub fn read_points(typed: Str) -> HalfPoints { points.parse(typed) else fail Mistake.bad_points }

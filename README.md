@@ -79,7 +79,8 @@ Each proof is about a call that returns. None says that the program can't panic.
 - The lost player's name, the card's first two lines and its table of minutes are only tested.
 
 **Saving**
-- Only a save writes to a file. It only asks to replace contents that this run read or tried to write, and it only succeeds if the plan was already saved or the write worked. The check and the write themselves are the standard library's.
+- Opening a file gives the plan that was read from it, or a new one if it's missing. It never succeeds on a file that isn't a plan.
+- Only a save writes to a file. It only asks to replace contents that this run read or tried to write, and it only succeeds if the plan was already saved or the write worked. After a save that fails, no plan counts as saved. The check and the write themselves are the standard library's.
 
 ## What's checked as it runs
 - That a lineup's four all differ is checked whenever one is made.

@@ -18,7 +18,17 @@ pub type PlanFile {
 pub fn open(path: Path) -> (PlanFile, Plan) {
   claim if succeeds {
     result.0.path == path and any file_changes.snapshot(from, _) returned seen {
-      from == path and result.0.own_versions == [seen.bytes]
+      from == path and result.0.own_versions == [seen.bytes] and match seen.bytes {
+        // A file that isn't a plan is never opened, so it can't be saved over.
+        some(held) => any decode(bytes) returned found { bytes == held and found == result.1 }
+        none => result.1 == Plan.new()
+      }
+    }
+  }
+
+  claim if succeeds {
+    every other: Plan {
+      if result.0.holds(other) { other == result.1 }
     }
   }
 

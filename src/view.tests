@@ -3,9 +3,11 @@ import ./driver { Driver, escape }
 import ./model
 import ./plan { Plan }
 import ./plan_file
+import ./player { Name, Player }
 import ./samples { Sample, club, plan_with }
 import ./substitutions
 import ./workload
+import ./card
 
 test "? lists the keys" {
   var coach = Driver(club())
@@ -98,5 +100,23 @@ test "h, j, k and l do what the arrows do, wherever nothing is being typed" {
   for letter in ("kh" + "j".repeat(25) + "kklllllhk").chars {
     expect by_letter.press("{letter}") == by_arrow.press(arrow_for(letter))
     expect ui.highlighted_text(by_letter.frame()) == ui.highlighted_text(by_arrow.frame())
+  }
+}
+
+test "any name is saved as it is, is whole on the card, and can be drawn on every screen" (
+  name: Name,
+) {
+  var plan = club()
+  plan.update_player(0, Player { ..plan.players[0], name })
+  expect plan_file.decode(plan_file.encode(plan)) == plan
+
+  // A line for losing Ann, and Ann's row of minutes.
+  lines = card.text(plan).lines()
+  expect lines.count(line => line.starts_with("  Lose #1 {name} ")) == 4
+  expect lines.any(line => line.starts_with("#1 {name} ") and line.ends_with(" 3.5    32:00"))
+
+  var coach = Driver(plan)
+  for keys in ["", "\r", escape + "2", "\r", escape + "3"] {
+    expect coach.press(keys).contains("Four")
   }
 }

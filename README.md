@@ -46,6 +46,8 @@ To start with your own squad, name a file that doesn't exist yet. Every change i
 | | `t`, `+`, `-` | Type its length, or change it by 30 seconds |
 | Squad | `n`, Enter, `x` | Add, edit or remove a player |
 
+While a dialog is open, only its own keys work, and Esc closes it.
+
 ## What's proved
 Each proof is about a call that returns. None says that the program can't panic.
 
@@ -69,13 +71,13 @@ Each proof is about a call that returns. None says that the program can't panic.
 
 **Offers and fallbacks**
 - The substitutions found for a move are all those that make it by changing one or two players within the limit, and no others. Singles come first, and then the most points.
-- The text of an offer's Off and On cells gives the shirts of just the players who move, and its Points cell gives the new total. The names beside the shirts, and fitting the cells on the screen, are only tested.
+- The text of an offer's Off and On cells gives the shirts of just the players who move, and its Points cell gives the new total. Which offer a row shows, the names beside the shirts, and fitting the cells on the screen, are only tested.
 - A fallback is within the limit and leaves out the lost player, and no such lineup changes fewer players. Ties go by points, then minutes, then the order of the squad. None is found only when none exists.
 
 **The bench card**
 - `--card` prints every shift of the plan that it read, once and in order, with the right times, total and verdict.
 - A shift's Court line names its four. Its Off and On lines are there just when the lineup changes, and name just the changes that get there from the shift before.
-- Each of the four has a Lose line, which begins with their shirt. It ends with the changes that make their fallback and its total, or with NO FALLBACK just when none exists. The same goes for the lines under the board.
+- Each of the four has a Lose line, which begins with their shirt. It ends with the changes that make their fallback and its total, or with NO FALLBACK just when none exists. The lines under the board are made by the same code. That they're for the cursor's shift is only tested, as is the card's own screen.
 - The lost player's name, the card's first two lines and its table of minutes are only tested.
 
 **Saving**

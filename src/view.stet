@@ -9,6 +9,8 @@ import ./dialogs
 import ./points
 import ./squad_view
 
+const program_name = "Four on Court"
+
 // This runs again after every key, so change the state only inside a handler.
 pub fn show(edit state: App) {
   // A notice lasts until the next key.
@@ -46,15 +48,23 @@ fn handle_keys(edit state: App) {
   if ui.is_pressed(:char('q'), help: "quit") { ui.quit() }
 }
 
+// The program's name is only there if everything else fits beside it.
 fn title_bar(state: App) {
-  ui.row(gap: 1, () => {
-    ui.label("Four on Court", style: Style { bold: true })
+  limit = points.text(state.plan.limit_half_points)
+  setup = "Limit {limit}  Game {clock.text(60 * state.plan.game_minutes)}"
+  tabs_width = Screen.all.sum(screen => tab(screen).size + 1)
+  ui.with_size(height: :fixed(1), (columns, _) => ui.row(gap: 1, () => {
+    if program_name.size + 1 + tabs_width + 1 + setup.size <= columns {
+      ui.label(program_name, style: Style { bold: true })
+    }
+
     for screen in Screen.all {
-      ui.label(" {screen.key} {screen.title} ", style: Style { reverse: screen == state.screen })
+      ui.label(tab(screen), style: Style { reverse: screen == state.screen })
     }
 
     ui.spacer()
-    limit = points.text(state.plan.limit_half_points)
-    ui.label("Limit {limit}  Game {clock.text(60 * state.plan.game_minutes)}")
-  })
+    ui.label(setup)
+  }))
 }
+
+fn tab(screen: Screen) -> Text { " {screen.key} {screen.title} " }

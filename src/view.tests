@@ -15,6 +15,17 @@ test "? lists the keys" {
   expect not coach.press(each(escape, "?", "\r")).contains("split this shift")
 }
 
+test "the title bar drops the program's name before it cuts anything else" {
+  (keys, setup, whole_width) =
+    each(("", "Limit 8.0  Game 32:00", 71), ("L99.5\rG999\r", "Limit 99.5  Game 999:00", 73))
+  columns = each(59..=80)
+  var coach = Driver(club(), size: (columns, 24))
+  screen = coach.press(keys)
+  bar = screen.lines()[0]
+  expect bar.contains("1 Board   2 Squad   3 Bench card") and bar.ends_with(setup)
+  expect bar.starts_with("Four on Court") == (columns >= whole_width) and not bar.contains("…")
+}
+
 // Whole forms are here too, since random keys seldom fill one in.
 const inputs: List<Text> = [
   "1", "1", "2", "3", "j", "j", "jjj", "k", "l", "l", "h", " ", " ", " jjjj ", "\r", "\r", "d", "a",

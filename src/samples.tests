@@ -1,6 +1,7 @@
 // Plans for tests to start from.
 import ./lineup { Lineup }
 import ./plan { Plan }
+import ./plan_file
 import ./player { Player }
 import ./points { HalfPoints }
 
@@ -21,6 +22,12 @@ pub fn plan_with(classes: [HalfPoints]) -> Plan {
 // Ann 3.5, Bo 2.0, Cy 2.0 and Di 0.5 are on court, with exactly 8 points.
 // Ed 3.0, Flo 2.5, Gus 1.5 and Hal 1.0 are on the bench.
 pub fn club() -> Plan { plan_with([7, 4, 4, 1, 6, 5, 3, 2]) }
+
+const example_file: [u8] = embed "../example.json"
+
+// The plan in README.md, where the ticket's cases start. Its squad is Amara, Ben, Carmen, Dev, Eli,
+// Farah, Gus and Hana, with the club's classes.
+pub fn example() -> Plan { plan_file.decode(example_file) }
 
 // Generated squads have real classes, so that the limit often matters.
 pub type Class = Int where 0 <= it <= 7

@@ -3,7 +3,8 @@ import ./clock
 import ./forms { Mistake, PlayerForm }
 import ./lineup { Lineup, is_legal, plays, swapped }
 import ./plan {
-  Plan, Refusal, can_resize, is_approval_set, is_lineup_set, is_removed, is_resized, is_split,
+  Plan, Refusal, brings_on_absent, can_field, can_resize, is_approval_set, is_lineup_set, is_out,
+  is_removed, is_resized, is_split,
 }
 import ./player { Player }
 import ./points
@@ -149,6 +150,13 @@ fn explain(refusal: Refusal) -> Text {
     :only_shift => "The only shift has to last the whole game."
     :too_short => "A shift has to last at least a second."
     :no_time_in(shift) => "That would leave no time for shift {shift + 1}."
+    :players_out(players) => {
+      verb = if players.size == 1 { "is" } else { "are" }
+      "{players.map(player => player.label()).join(", ")} {verb} out for this shift."
+    }
+    :out_too_late => "An absence has to start before the game ends."
+    :back_too_soon => "The return has to be after the absence starts."
+    :back_too_late => "That return is past the game's end. Leave it empty for the rest of the game."
   }
 }
 
@@ -157,7 +165,7 @@ pub fn App.submit(edit self) {
   claim is_undoable(old self, self)
   claim if old @dialog is some(:offers(offers))
       and offers.lineups.get(offers.selected) is some(four) {
-    is_lineup_set(old @plan, @plan, old @shift, four)
+    is_lineup_tried(old @plan, @plan, old @shift, four)
   }
 
   // The limit that lineups are held to is the one that the coach typed.
@@ -260,7 +268,7 @@ pub fn App.toggle_approval(edit self) {
       old @plan,
       @plan,
       old @shift,
-      not shift.is_approved and is_legal(shift.lineup, @plan.players, @plan.limit_half_points),
+      not shift.is_approved and can_field(old @plan, old @shift, shift.lineup),
     )
 
   @change_shift((edit next, at) => {
@@ -270,9 +278,18 @@ pub fn App.toggle_approval(edit self) {
 
 pub fn App.set_lineup(edit self, four: Lineup) {
   claim is_undoable(old self, self)
-  claim is_lineup_set(old @plan, @plan, old @shift, four)
+  claim is_lineup_tried(old @plan, @plan, old @shift, four)
 
   @change_shift((edit next, at) => next.set_lineup(at, four))
+}
+
+// The shift has these four, unless that would bring on someone who's out.
+spec fn is_lineup_tried(before: Plan, after: Plan, at: Size, four: Lineup) -> Bool {
+  if brings_on_absent(before, at, four) {
+    after == before
+  } else {
+    is_lineup_set(before, after, at, four)
+  }
 }
 
 pub fn App.copy_lineup(edit self) {
@@ -283,7 +300,7 @@ pub fn App.copy_lineup(edit self) {
 pub fn App.paste_lineup(edit self) {
   claim is_undoable(old self, self)
   claim if old @copied is some(four) {
-    is_lineup_set(old @plan, @plan, old @shift, four)
+    is_lineup_tried(old @plan, @plan, old @shift, four)
   } else {
     @plan == old @plan
   }
@@ -353,10 +370,13 @@ pub fn App.swap_with_held(self, player: Size) -> (Size, Size)? {
 pub fn App.pick(edit self) {
   claim is_undoable(old self, self)
 
-  // The swap is made if it fits. Otherwise the plan is left alone, and the coach gets the offers.
+  // A swap that brings on someone who's out is refused, and isn't offered as a draft. Any other is
+  // made if it fits. Otherwise the plan is left alone, and the coach gets the offers.
   claim if (old self).swap_with_held(old @player) is some((off, on)) {
     four = swapped((old self).lineup(), off, on)
-    if is_legal(four, @plan.players, @plan.limit_half_points) {
+    if is_out(old @plan, old @shift, on) {
+      @plan == old @plan and @dialog == old @dialog
+    } else if is_legal(four, @plan.players, @plan.limit_half_points) {
       is_lineup_set(old @plan, @plan, old @shift, four)
     } else {
       @plan == old @plan and is_offering(self, Move { off, on })
@@ -369,6 +389,8 @@ pub fn App.pick(edit self) {
     @held = if @held == @player { none } else { @player }
     return
   }
+
+  if @plan.who_is_out(@shift)[on] { return @warn(explain(:players_out([@plan.players[on]]))) }
 
   four = swapped(@lineup(), off, on)
   if @plan.fits(four) { @set_lineup(four) } else { @offer(Move { off, on }, over_limit: four) }

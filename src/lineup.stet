@@ -115,6 +115,6 @@ pub fn renumbered(four: Lineup, removed: Size) -> Lineup {
   [moved_up(a, removed), moved_up(b, removed), moved_up(c, removed), moved_up(d, removed)]
 }
 
-fn moved_up(player: Size, removed: Size) -> Size {
+pub fn moved_up(player: Size, removed: Size) -> Size {
   if player > removed { player - 1 } else { player }
 }

@@ -1,6 +1,7 @@
 // The plan for one game. Only this module can change it, so its claims hold everywhere.
 import json { Json }
-import ./lineup { Lineup, first_four, fits, is_legal, plays }
+import ./absence { Absence }
+import ./lineup { Lineup, first_four, fits, is_legal, only_in, plays }
 import ./player { Player }
 import ./points { HalfPoints }
 
@@ -16,6 +17,7 @@ pub type Plan {
   pub readonly game_minutes: GameMinutes = 32,
   pub readonly players: List<Player> = [],
   pub readonly shifts: List<Shift> = [],
+  pub readonly absences: List<Absence> = [],
 }
   // allow(slow-guard): there are only 100 shirts, so a longer list soon has a repeat.
   claim shirts_differ(@players), "two players have the same shirt"
@@ -29,6 +31,17 @@ pub type Plan {
   claim if @players.size >= 4 { @shifts.sum(shift => shift.seconds) == 60 * @game_minutes },
     "the shifts don't add up to the game's length"
 
+  claim every away in @absences { away.player < @players.size }, "an absence has an unknown player"
+  // allow(slow-guard): there are only 100 players, so a longer list soon has a repeat.
+  claim has_one_each(@absences), "a player has two absences"
+  claim every away in @absences { away.is_possible(60 * @game_minutes) },
+    "an absence has impossible times"
+  // allow(slow-guard): it only finds the starts of approved shifts whose players have an absence.
+  claim every at, shift in @shifts {
+    if shift.is_approved { is_available(shift.lineup, @absences, @shifts, at) }
+  },
+    "an approved lineup has a player who's out"
+
 pub Plan is Json { is_saved = true }
 
 // Why a change wasn't made.
@@ -39,10 +52,33 @@ pub type Refusal =
   | only_shift
   | too_short
   | no_time_in(shift: Size)
+  | players_out(List<Player>)
+  | out_too_late
+  | back_too_soon
+  | back_too_late
 
 spec fn shirts_differ(players: [Player]) -> Bool {
   every i in 0..players.size {
     every j in 0..players.size { i == j or players[i].shirt != players[j].shirt }
+  }
+}
+
+spec fn has_one_each(absences: [Absence]) -> Bool {
+  every i in 0..absences.size {
+    every j in 0..absences.size { i == j or absences[i].player != absences[j].player }
+  }
+}
+
+// None of these four is out for the shift.
+pub spec fn is_available(four: Lineup, absences: [Absence], shifts: [Shift], at: Int) -> Bool {
+  every away in absences {
+    not (four.has(away.player) and away.meets(start_of(shifts, at), start_of(shifts, at + 1)))
+  }
+}
+
+pub spec fn is_out(plan: Plan, at: Int, player: Int) -> Bool {
+  any away in plan.absences {
+    away.player == player and away.meets(start_of(plan.shifts, at), start_of(plan.shifts, at + 1))
   }
 }
 
@@ -52,9 +88,10 @@ pub fn Plan.half_points(self, four: Lineup) -> Int { lineup.half_points(four, @p
 
 pub fn Plan.fits(self, four: Lineup) -> Bool { fits(four, @players, @limit_half_points) }
 
-// The squad, the limit and the game's length are the same in both plans.
+// The squad, its absences, the limit and the game's length are the same in both plans.
 spec fn has_same_setup(plan: Plan, other: Plan) -> Bool {
   plan.players == other.players
+    and plan.absences == other.absences
     and plan.limit_half_points == other.limit_half_points
     and plan.game_minutes == other.game_minutes
 }
@@ -72,10 +109,45 @@ pub spec fn start_of(shifts: [Shift], at: Int) -> Int {
   if 0 <= at <= shifts.size { shifts[..at].sum(shift => shift.seconds) } else { 0 }
 }
 
+pub fn Plan.absence_of(self, player: Size) -> Absence? {
+  @absences.first_where(away => away.player == player)
+}
+
+// Says of each player whether they're out for this shift.
+pub fn Plan.who_is_out(self, at: Size) -> List<Bool> {
+  require at < @shifts.size
+
+  claim result.size == @players.size
+  claim every player, is_away in result { is_away == is_out(self, at, player) }
+
+  var out = List.filled(@players.size, false)
+  if @absences.is_empty() { return out }  // Finding a shift's start takes time.
+
+  start = @start(at)
+  for away in @absences {
+    if away.overlaps(start, start + @shifts[at].seconds) { out[away.player] = true }
+  }
+
+  out
+}
+
+fn Plan.refuse_any_out(self, at: Size, players: [Size]) {
+  require at < @shifts.size, players.all(player => player < @players.size)
+
+  claim fails == players.any(player => is_out(self, at, player))
+
+  out = @who_is_out(at)
+  named = players.filter(player => out[player])
+  if not named.is_empty() {
+    fail Refusal.players_out(named.map(player => @players[player]))
+  }
+}
+
 // The fourth player completes a lineup, which is then drafted for all four quarters.
 pub fn Plan.add_player(edit self, player: Player) {
   claim fails == (old @players).any(other => other.shirt == player.shirt)
   claim if succeeds { @players == old @players + [player] } else { self == old self }
+  claim @absences == old @absences
   claim @limit_half_points == old @limit_half_points and @game_minutes == old @game_minutes
   claim if succeeds and @players.size == 4 {
     @shifts.size == 4 and every shift in @shifts {
@@ -100,6 +172,7 @@ pub fn Plan.update_player(edit self, at: Size, player: Player) {
   require at < @players.size
 
   claim fails == any i, other in old @players { i != at and other.shirt == player.shirt }
+  claim @absences == old @absences
   claim @limit_half_points == old @limit_half_points and @game_minutes == old @game_minutes
   claim if succeeds {
     @players == (old @players).with_item_at(at, player)
@@ -136,22 +209,40 @@ pub fn Plan.remove_player(edit self, at: Size) {
     shift.seconds == (old @shifts)[i].seconds and shift.is_approved == (old @shifts)[i].is_approved
   }
 
+  // Everyone else keeps their absence, and nobody gains one.
+  claim if succeeds {
+    every away: Absence {
+      player = if away.player < at { away.player } else { away.player + 1 }
+      @absences.has(away) == any kept in old @absences {
+        kept.player == player and kept == Absence { ..away, player: kept.player }
+      }
+    }
+  }
+
   if @shifts.find_where(shift => plays(shift.lineup, at)) is some(shift) {
     fail Refusal.still_plays(shift)
   }
 
   _ = @players.remove(at)
   @shifts = @shifts.map(shift => Shift { ..shift, lineup: lineup.renumbered(shift.lineup, at) })
+  @absences = absence.renumbered(@absences, at)
 }
 
 pub fn Plan.approve(edit self, at: Size) {
   require at < @shifts.size
 
-  claim succeeds == is_legal((old @shifts)[at].lineup, @players, @limit_half_points)
+  claim succeeds == can_field(old self, at, (old @shifts)[at].lineup)
   claim if succeeds { is_approval_set(old self, self, at, true) } else { self == old self }
 
+  @refuse_any_out(at, @shifts[at].lineup)
   if not @fits(@shifts[at].lineup) { fail Refusal.over_limit }
   @shifts[at].is_approved = true
+}
+
+// These four are within the limit, and none of them is out for the shift.
+pub spec fn can_field(plan: Plan, at: Int, four: Lineup) -> Bool {
+  is_legal(four, plan.players, plan.limit_half_points)
+    and is_available(four, plan.absences, plan.shifts, at)
 }
 
 pub fn Plan.withdraw_approval(edit self, at: Size) {
@@ -172,11 +263,19 @@ pub spec fn is_approval_set(before: Plan, after: Plan, at: Size, is_approved: Bo
 pub fn Plan.set_lineup(edit self, at: Size, four: Lineup) {
   require at < @shifts.size, four[3] < @players.size
 
-  claim is_lineup_set(old self, self, at, four)
+  claim fails == brings_on_absent(old self, at, four)
+  claim if succeeds { is_lineup_set(old self, self, at, four) } else { self == old self }
 
+  @refuse_any_out(at, only_in(four, @shifts[at].lineup))
   if four != @shifts[at].lineup {
     @shifts[at] = Shift { seconds: @shifts[at].seconds, lineup: four }
   }
+}
+
+// One of these four is out for the shift, and isn't on court in it already.
+pub spec fn brings_on_absent(plan: Plan, at: Size, four: Lineup) -> Bool {
+  shift = plan.shifts.get(at) else return false
+  four.any(player => is_out(plan, at, player) and not shift.lineup.has(player))
 }
 
 // This shift has these four, and is only still approved if it had them before. Nothing else
@@ -219,6 +318,15 @@ spec fn is_retimed(before: Shift, after: Shift, seconds: Int) -> Bool {
     and after.seconds == seconds
 }
 
+// The same of shift `at` in the new plan, but it's no longer approved if it holds anyone who's out.
+spec fn is_moved(before: Shift, plan: Plan, at: Int, seconds: Int) -> Bool {
+  after = plan.shifts.get(at) else return false
+  after.lineup == before.lineup
+    and after.is_approved
+      == (before.is_approved and is_available(before.lineup, plan.absences, plan.shifts, at))
+    and after.seconds == seconds
+}
+
 // The shift's time goes to the one before it, or to the next if it's the first.
 pub fn Plan.remove_shift(edit self, at: Size) {
   require at < @shifts.size
@@ -229,6 +337,7 @@ pub fn Plan.remove_shift(edit self, at: Size) {
   if @shifts.size == 1 { fail Refusal.only_shift }
   removed = @shifts.remove(at)
   @shifts[max(at - 1, 0)].seconds += removed.seconds
+  @shifts = absences_checked(@shifts, @absences)
 }
 
 pub spec fn is_removed(before: Plan, after: Plan, at: Size) -> Bool {
@@ -237,11 +346,7 @@ pub spec fn is_removed(before: Plan, after: Plan, at: Size) -> Bool {
   has_same_setup(after, before)
     and after.shifts.size == before.shifts.size - 1
     and every i, shift in before.shifts.without(at) {
-      is_retimed(
-        shift,
-        after.shifts[i],
-        shift.seconds + if i == heir { removed.seconds } else { 0 },
-      )
+      is_moved(shift, after, i, shift.seconds + if i == heir { removed.seconds } else { 0 })
     }
 }
 
@@ -259,6 +364,7 @@ pub fn Plan.resize_shift(edit self, at: Size, seconds: Int) {
   if seconds >= both { fail Refusal.no_time_in(neighbor) }
   @shifts[at].seconds = seconds
   @shifts[neighbor].seconds = both - seconds
+  @shifts = absences_checked(@shifts, @absences)
 }
 
 spec fn trading_partner(shifts: [Shift], at: Size) -> Int {
@@ -278,9 +384,9 @@ pub spec fn is_resized(before: Plan, after: Plan, at: Size, seconds: Int) -> Boo
     and after.shifts.size == before.shifts.size
     and every i, shift in before.shifts {
       if i == at {
-        is_retimed(shift, after.shifts[i], seconds)
+        is_moved(shift, after, i, seconds)
       } else if i == trading_partner(before.shifts, at) {
-        is_retimed(shift, after.shifts[i], shift.seconds - (seconds - resized.seconds))
+        is_moved(shift, after, i, shift.seconds - (seconds - resized.seconds))
       } else {
         after.shifts[i] == shift
       }
@@ -288,12 +394,23 @@ pub spec fn is_resized(before: Plan, after: Plan, at: Size, seconds: Int) -> Boo
 }
 
 // Drops any shifts that would start after the game has ended, and has the last one end with it.
+// That never moves a shift into an absence, since each absence starts before the old game's end.
 pub fn Plan.set_game_minutes(edit self, minutes: GameMinutes) {
   claim @game_minutes == minutes
   claim @players == old @players and @limit_half_points == old @limit_half_points
   claim is_fitted(old @shifts, @shifts, 60 * minutes)
 
+  // Just the absences that start in time are kept, and only a return that's past the end changes.
+  claim every away: Absence {
+    @absences.has(away) == any before in old @absences {
+      is_late = before.back_at_second is some(back) and back > 60 * minutes
+      before.from_second < 60 * minutes
+        and away == if is_late { Absence { ..before, back_at_second: none } } else { before }
+    }
+  }
+
   @shifts = fitted(@shifts, 60 * minutes)
+  @absences = absence.fitted(@absences, 60 * minutes)
   @game_minutes = minutes
 }
 
@@ -332,6 +449,7 @@ fn fitted(shifts: [Shift], game_seconds: ShiftSeconds) -> List<Shift> {
 pub fn Plan.set_limit(edit self, half_points: HalfPoints) {
   claim @limit_half_points == half_points
   claim @players == old @players and @game_minutes == old @game_minutes
+  claim @absences == old @absences
   claim is_rechecked(old @shifts, @shifts, @players, half_points)
 
   @shifts = rechecked(@shifts, @players, half_points)
@@ -352,4 +470,56 @@ fn rechecked(shifts: [Shift], players: [Player], limit: HalfPoints) -> List<Shif
     ..shift,
     is_approved: shift.is_approved and fits(shift.lineup, players, limit),
   })
+}
+
+// Replaces any absence that the player had. The shifts that hold them during it become drafts.
+pub fn Plan.set_absence(edit self, away: Absence) {
+  require away.player < @players.size, away.from_second >= 0
+
+  claim succeeds == away.is_possible(60 * @game_minutes)
+  claim if succeeds { is_absence_set(old self, self, away.player, away) } else { self == old self }
+
+  if away.from_second >= 60 * @game_minutes { fail Refusal.out_too_late }
+  if away.back_at_second is some(back) {
+    if back <= away.from_second { fail Refusal.back_too_soon }
+    if back > 60 * @game_minutes { fail Refusal.back_too_late }
+  }
+
+  match @absences.find_where(other => other.player == away.player) {
+    some(at) => @absences[at] = away
+    none => @absences.push(away)
+  }
+
+  @shifts = absences_checked(@shifts, @absences)
+}
+
+pub fn Plan.clear_absence(edit self, player: Size) {
+  claim is_absence_set(old self, self, player, none) and @shifts == old @shifts
+
+  @absences.retain(away => away.player != player)
+}
+
+// The player has just this absence, or none. Apart from that, only the shifts may differ.
+pub spec fn is_absence_set(before: Plan, after: Plan, player: Size, away: Absence?) -> Bool {
+  after.players == before.players
+    and after.limit_half_points == before.limit_half_points
+    and after.game_minutes == before.game_minutes
+    and every other: Absence {
+      after.absences.has(other)
+        == if other.player == player { away == other } else { before.absences.has(other) }
+    }
+}
+
+// Withdraws the approval of each shift that holds someone who's out.
+fn absences_checked(shifts: [Shift], absences: [Absence]) -> List<Shift> {
+  var checked = List<Shift>(), start = 0
+  for shift in shifts {
+    end = start + shift.seconds
+    holds_absent =
+      absences.any(away => plays(shift.lineup, away.player) and away.overlaps(start, end))
+    checked.push(Shift { ..shift, is_approved: shift.is_approved and not holds_absent })
+    start = end
+  }
+
+  checked
 }

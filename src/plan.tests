@@ -100,3 +100,78 @@ test "removing a player leaves the same people in each shift" {
   expect plan.shifts[1].lineup.map(player => plan.players[player].name) == ["Bo", "Cy", "Di", "Gus"]
   expect plan.shifts[1].is_approved
 }
+
+test "an absence has to start in the game, and end after that and no later than the game" {
+  var plan = club()
+  expect plan.set_absence(Absence { player: 0, from_second: 1920 }) fails :out_too_late
+  from_ten = Absence { player: 0, from_second: 600 }
+  expect plan.set_absence(Absence { ..from_ten, back_at_second: each(0, 600) }) fails :back_too_soon
+  expect plan.set_absence(Absence { ..from_ten, back_at_second: 1921 }) fails :back_too_late
+  expect plan == club()
+
+  last_second = Absence { player: 0, from_second: 1919, back_at_second: 1920 }
+  plan.set_absence(from_ten)
+  plan.set_absence(last_second)
+  expect plan.absences == [last_second]
+}
+
+test "a player is out for just the shifts that share a second with their absence" {
+  (from_second, back_at_second, expected) = each<(Int, Int?, List<Bool>)>(
+    (480, 960, [false, true, false, false]),
+    (479, 961, [true, true, true, false]),
+    (960, none, [false, false, true, true]),
+  )
+  var plan = club()
+  plan.set_absence(Absence { player: 4, from_second, back_at_second })
+  expect List.filled_by(4, at => plan.who_is_out(at)[4]) == expected
+}
+
+test "someone who's out can't be brought on or approved, but may be left on court" {
+  var plan = club()
+  plan.approve(3)
+  for player in [1, 4] { plan.set_absence(Absence { player, from_second: 1440 }) }
+  expect not plan.shifts[3].is_approved
+  expect plan.approve(3) fails :players_out([Player { shirt: 2, .. }])
+  expect plan.set_lineup(3, [1, 2, 3, 4]) fails :players_out([Player { shirt: 5, .. }])
+  plan.set_lineup(3, [1, 2, 3, 5])
+  plan.set_lineup(2, [1, 2, 3, 4])
+  plan.approve(2)
+}
+
+test "a shift that's timed or grown into an absence keeps its four, and loses its approval" {
+  var plan = club()
+  plan.set_lineup(1, [1, 2, 3, 4])
+  for at in 0..4 { plan.approve(at) }
+  plan.set_absence(Absence { player: 0, from_second: 480, back_at_second: 960 })
+  match each(0..4) {
+    0 => plan.resize_shift(0, 481)
+    1 => plan.remove_shift(1)
+    2 => plan.resize_shift(1, 479)
+    else => plan.resize_shift(0, 479)
+  }
+
+  for at, shift in plan.shifts {
+    holds_ann = shift.lineup.has(0) and plan.start(at) < 960 and plan.start(at + 1) > 480
+    expect shift.is_approved != holds_ann and (shift.lineup == first_four or at == 1)
+  }
+}
+
+test "a shorter game drops the absences that start too late, and any return past its end" {
+  var plan = club()
+  on_time = Absence { player: 4, from_second: 1199, back_at_second: 1200 }
+  plan.set_absence(on_time)
+  plan.set_absence(Absence { player: 5, from_second: 1200 })
+  plan.set_absence(Absence { player: 6, from_second: 0, back_at_second: 1201 })
+  plan.set_game_minutes(20)
+  plan.set_game_minutes(32)
+  expect plan.absences == [on_time, Absence { player: 6, from_second: 0 }]
+}
+
+test "an absence stays with its player when the squad is edited" {
+  var plan = club()
+  for player in 4..7 { plan.set_absence(Absence { player, from_second: player }) }
+  plan.update_player(6, Player { ..plan.players[6], shirt: 70 })
+  plan.remove_player(5)
+  expect plan.absences.map(away => (plan.players[away.player].name, away.from_second))
+    == [("Ed", 4), ("Gus", 6)]
+}

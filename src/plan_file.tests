@@ -1,5 +1,6 @@
 import sim
 import system { FakeDisk }
+import ./absence { Absence }
 import ./samples { club }
 
 with Fs, Disk, FileInfo, FileControl = FakeDisk.new()
@@ -8,6 +9,7 @@ test "a plan reads back as it was saved" {
   var plan = club()
   plan.approve(1)
   plan.split_shift(1)
+  plan.set_absence(Absence { player: 4, from_second: 60, back_at_second: each(none, some(90)) })
   expect decode(encode(plan)) == plan
 }
 
@@ -20,9 +22,18 @@ test "a file that breaks a rule is refused" {
     (`"shirt":2`, `"shirt":1`, "same shirt"),
     (`"Ann"`, `"\u001b[2J"`, "control characters"),
     (`"game_minutes"`, `"game_hours"`, "isn't known to this version"),
+    (`"player":5`, `"player":8`, "an absence has an unknown player"),
+    (`"player":5`, `"player":4`, "two absences"),
+    (`"player":5`, `"player":0`, "an approved lineup has a player who's out"),
+    (`"from_second":479`, `"from_second":-1`, "impossible times"),
+    (`"from_second":479`, `"from_second":1920`, "impossible times"),
+    (`"back_at_second":90`, `"back_at_second":60`, "impossible times"),
+    (`"back_at_second":90`, `"back_at_second":1921`, "impossible times"),
   )
   var plan = club()
   plan.approve(0)
+  plan.set_absence(Absence { player: 4, from_second: 60, back_at_second: 90 })
+  plan.set_absence(Absence { player: 5, from_second: 479 })
   problem = {
     _ = decode(json.encode(plan).replace(from, to))
     ""
@@ -84,4 +95,5 @@ test "what someone else has saved is left alone, even after a save that failed" 
 
 const example: [u8] = embed "../example.json"
 
-expect decode(example).shifts.size == 7
+// It was saved before there were absences.
+expect decode(example).shifts.size == 7 and decode(example).absences.is_empty()

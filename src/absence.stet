@@ -1,0 +1,36 @@
+// A time when a player can't be on court. All times are seconds on the game clock.
+import ./lineup { moved_up }
+
+// With no return, it lasts for the rest of the game.
+pub data Absence { player: Size, from_second: Int, back_at_second: Int? = none }
+
+pub spec fn Absence.is_possible(self, game_seconds: Int) -> Bool {
+  0 <= @from_second < game_seconds
+    and if @back_at_second is some(back) { @from_second < back <= game_seconds }
+}
+
+// At least one of the seconds in `start..end` is in the absence, as claims state it.
+pub spec fn Absence.meets(self, start: Int, end: Int) -> Bool {
+  max(start, @from_second) < min(end, @back_at_second else end)
+}
+
+pub fn Absence.overlaps(self, start: Int, end: Int) -> Bool {
+  claim if start < end and @is_possible(999 * 60) { result == @meets(start, end) }
+
+  @from_second < end and not (@back_at_second is some(back) and back <= start)
+}
+
+// Returns the absences that start before the game ends, without any return that's past its end.
+pub fn fitted(absences: [Absence], game_seconds: Int) -> List<Absence> {
+  absences.filter(absence => absence.from_second < game_seconds).map(absence => {
+    is_back_too_late = absence.back_at_second is some(back) and back > game_seconds
+    if is_back_too_late { Absence { ..absence, back_at_second: none } } else { absence }
+  })
+}
+
+// Returns everyone else's absences, once a player has been removed from the list of players.
+pub fn renumbered(absences: [Absence], removed: Size) -> List<Absence> {
+  absences
+    .filter(absence => absence.player != removed)
+    .map(absence => Absence { ..absence, player: moved_up(absence.player, removed) })
+}

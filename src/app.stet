@@ -9,6 +9,7 @@ import ./plan {
 import ./player { Player }
 import ./points
 import ./substitutions { Move, is_offerable }
+import ./wording
 
 pub table Screen | key: Char | title: Str {
   board          | '1'       | "Board"
@@ -150,10 +151,7 @@ fn explain(refusal: Refusal) -> Text {
     :only_shift => "The only shift has to last the whole game."
     :too_short => "A shift has to last at least a second."
     :no_time_in(shift) => "That would leave no time for shift {shift + 1}."
-    :players_out(players) => {
-      verb = if players.size == 1 { "is" } else { "are" }
-      "{players.map(player => player.label()).join(", ")} {verb} out for this shift."
-    }
+    :players_out(players) => wording.out_for_shift(players)
     :out_too_late => "An absence has to start before the game ends."
     :back_too_soon => "The return has to be after the absence starts."
     :back_too_late => "That return is past the game's end. Leave it empty for the rest of the game."
@@ -409,9 +407,8 @@ pub fn App.suggest(edit self) {
 
 // The dialog lists just the substitutions that make this move in the cursor's shift.
 spec fn is_offering(app: App, move: Move) -> Bool {
-  shift = app.plan.shifts.get(app.shift) else return false
   app.dialog is some(:offers(offers)) and offers.move == move and every four: Lineup {
-    offers.lineups.has(four) == is_offerable(app.plan, shift.lineup, move, four)
+    offers.lineups.has(four) == is_offerable(app.plan, app.shift, move, four)
   }
 }
 

@@ -63,7 +63,7 @@ fn shift_details(state: App) {
 
   // A line that's too wide even without names is wrapped, since cutting it would hide a change.
   ui.with_size(height: :fit, (columns, _) => {
-    for line in card.fallback_lines(state.plan, state.lineup(), columns) { ui.text(line) }
+    for line in card.fallback_lines(state.plan, state.shift, columns) { ui.text(line) }
   })
 }
 

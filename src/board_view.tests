@@ -176,7 +176,7 @@ fn expect_board_shows(plan: Plan, at: Size, row: Size) {
   expect line.words().list().join(" ").ends_with(" {played}{spell else ""}")
 
   expect screen.contains(wording.shift_heading(plan, at))
-  for fallback in card.fallback_lines(plan, four, 60) {
+  for fallback in card.fallback_lines(plan, at, 60) {
     if fallback.char_count() <= 60 {
       expect screen.contains(fallback)
     } else {
@@ -194,7 +194,7 @@ test "the board shows the plan when a fallback is one column too wide" {
   var plan = plan_with([5, 5, 0, 6, 5, 3, 1, 6, 6])
   plan.set_limit(14)
   plan.set_lineup(0, [2, 3, 7, 8])
-  expect card.fallback_lines(plan, [2, 3, 7, 8], 60)[0].char_count() == 61
+  expect card.fallback_lines(plan, 0, 60)[0].char_count() == 61
   expect_board_shows(plan, 0, 0)
 }
 

@@ -73,7 +73,7 @@ spec fn is_shift_section(lines: [Text], plan: Plan, at: Int) -> Bool {
     })
     and lines[court] == "  Court:  " + roll_call(plan, four, true)
     and every slot in 0..4 {
-      is_fallback_line(lines[court + 1 + slot], plan, four, four[slot], true)
+      is_fallback_line(lines[court + 1 + slot], plan, at, four[slot], true)
     }
 }
 
@@ -91,36 +91,43 @@ fn shift_lines(plan: Plan, at: Size) -> List<Text> {
   }
 
   lines.push("  Court:  {listed(plan, four, with_names: true)}")
-  lines + fallback_lines(plan, four)
+  lines + fallback_lines(plan, at)
 }
 
 // Returns a line for each of the four. If that would be wider than `width`, it gives the changes by
 // shirt alone, so that none of them is cut off.
-pub fn fallback_lines(plan: Plan, four: Lineup, width: Int? = none) -> List<Text> {
+pub fn fallback_lines(plan: Plan, at: Size, width: Int? = none) -> List<Text> {
+  require at < plan.shifts.size
+
   claim result.size == 4
   claim every slot, line in result {
-    is_fallback_line(line, plan, four, four[slot], true)
-      or (width is not none and is_fallback_line(line, plan, four, four[slot], false))
+    lost = plan.shifts[at].lineup[slot]
+    is_fallback_line(line, plan, at, lost, true)
+      or (width is not none and is_fallback_line(line, plan, at, lost, false))
   }
 
+  four = plan.shifts[at].lineup
   longest = four.map(player => unicode.display_width(plan.players[player].label())).max() else 0
   label_width = if width is some(columns) { min(longest, columns / 5) } else { longest }
   var lines = List<Text>()
   for lost in four {
-    lines.push(fallback_line(plan, four, lost, label_width, width))
+    lines.push(fallback_line(plan, at, lost, label_width, width))
   }
 
   lines
 }
 
-fn fallback_line(plan: Plan, four: Lineup, lost: Size, label_width: Int, width: Int?) -> Text {
-  claim is_fallback_line(result, plan, four, lost, true)
-    or (width is not none and is_fallback_line(result, plan, four, lost, false))
+fn fallback_line(plan: Plan, at: Size, lost: Size, label_width: Int, width: Int?) -> Text {
+  require at < plan.shifts.size
+
+  claim is_fallback_line(result, plan, at, lost, true)
+    or (width is not none and is_fallback_line(result, plan, at, lost, false))
 
   // Only the name is cut to fit, and never the shirt.
   shirt = "#{plan.players[lost].shirt} "
   start = "  Lose {shirt}{unicode.fit(plan.players[lost].name, label_width - shirt.size)} -> "
-  next = fallback.find(plan, four, lost) else return start + "NO FALLBACK within the limit"
+  next = fallback.find(plan, at, lost) else return start + "NO FALLBACK within the limit"
+  four = plan.shifts[at].lineup
   line = start + instruction(plan, four, next, lost, with_names: true)
   if width is some(columns) and unicode.display_width(line) > columns {
     start + instruction(plan, four, next, lost, with_names: false)
@@ -131,22 +138,17 @@ fn fallback_line(plan: Plan, four: Lineup, lost: Size, label_width: Int, width: 
 
 // The line begins with the lost player's shirt. It ends with the changes that make their fallback,
 // or says that there's none.
-spec fn is_fallback_line(
-  line: [u8],
-  plan: Plan,
-  from: Lineup,
-  lost: Size,
-  with_names: Bool,
-) -> Bool {
+spec fn is_fallback_line(line: [u8], plan: Plan, at: Int, lost: Size, with_names: Bool) -> Bool {
   opaque
+  shift = plan.shifts.get(at) else return false
   player = plan.players.get(lost) else return false
   line.starts_with("  Lose " + player.called(false) + " ")
-    and if fallback.is_impossible(plan, lost) {
+    and if fallback.is_impossible(plan, at, lost) {
       line.ends_with(" -> NO FALLBACK within the limit")
     } else {
       any to: Lineup {
-        fallback.is_best(plan, from, lost, to)
-          and line.ends_with(" -> " + orders(plan, from, to, lost, with_names))
+        fallback.is_best(plan, at, lost, to)
+          and line.ends_with(" -> " + orders(plan, shift.lineup, to, lost, with_names))
       }
     }
 }

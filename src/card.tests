@@ -1,7 +1,6 @@
-import ./lineup { first_four }
 import ./model
 import ./player { Player }
-import ./samples { Sample, club, plan_with }
+import ./samples { Injuries, Sample, club, plan_with }
 
 test "the card gives each shift's change, lineup and fallbacks, and marks what isn't approved" {
   var plan = plan_with([7, 4, 4, 1, 6, 3])
@@ -53,7 +52,7 @@ test "the card gives each shift's change, lineup and fallbacks, and marks what i
 test "a fallback that's too wide gives shirts alone" {
   var plan = club()
   plan.update_player(6, Player { ..plan.players[6], name: "Gus".repeat(20) })
-  expect fallback_lines(plan, first_four, 80)[3] == "  Lose #4 Di  -> on #7, #8; also off #3 (8.0)"
+  expect fallback_lines(plan, 0, 80)[3] == "  Lose #4 Di  -> on #7, #8; also off #3 (8.0)"
 }
 
 expect text(plan_with([4])).contains("no shifts until the squad has four players")
@@ -63,8 +62,11 @@ fn line_of(section: Str, label: Str) -> Str {
   section.lines().first_where(line => line.starts_with("  {label}")) else ""
 }
 
-test "a coach who has only the card fields each shift and each fallback" (sample: Sample) {
-  plan = sample.plan()
+test "a coach who has only the card fields each shift and each fallback" (
+  sample: Sample,
+  injuries: Injuries,
+) {
+  plan = sample.plan_after(injuries)
   printed = text(plan)
   sections = printed.split_text("\n\n").list()
   var court = model.named_in(plan, line_of(sections[1], "Court:"))
@@ -75,7 +77,7 @@ test "a coach who has only the card fields each shift and each fallback" (sample
     for lost in court {
       (loss, orders) = line_of(words, "Lose #{plan.players[lost].shirt} ").cut_text(" -> ")
       (on, also_off) = (orders else panic("no line for {lost}")).cut_text("also off")
-      if model.fallback(plan, court, lost) is some(four) {
+      if model.fallback(plan, at, lost) is some(four) {
         expect model.follow(plan, court, off: "{loss} {also_off else ""}", on: on) == four
         expect (also_off else on).ends_with("({model.points_text(model.total(plan, four))})")
       } else {

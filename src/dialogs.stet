@@ -53,7 +53,7 @@ pub fn show(edit state: App) {
       for line in help_text.lines() { ui.label(line) }
       ui.is_pressed(:enter) or ui.is_pressed(:char('?'))
     })
-    :offers(offers) => offer_list(state.plan, state.plan.shifts[state.shift].lineup, edit offers)
+    :offers(offers) => offer_list(state.plan, state.shift, edit offers)
   }
 
   match outcome {
@@ -105,7 +105,7 @@ fn player_form(title: Str, edit form: PlayerForm, notice: Notice?) -> Outcome {
   })
 }
 
-fn offer_list(plan: Plan, from: Lineup, edit offers: Offers) -> Outcome {
+fn offer_list(plan: Plan, at: Size, edit offers: Offers) -> Outcome {
   var draft: Lineup? = none
   outcome = framed(move_title(plan, offers.move), none, () => {
     if offers.over_limit is some(four) {
@@ -115,15 +115,23 @@ fn offer_list(plan: Plan, from: Lineup, edit offers: Offers) -> Outcome {
     }
 
     if offers.lineups.is_empty() {
-      ui.label("No change of one or two players does this within the limit.")
+      ui.label(why_no_offers(plan, at, offers.move))
       return false
     }
 
-    offer_table(plan, from, edit offers)
+    offer_table(plan, plan.shifts[at].lineup, edit offers)
     ui.is_pressed(:enter, help: "substitute")
   })
 
   if draft is some(four) { :drafted(four) } else { outcome }
+}
+
+fn why_no_offers(plan: Plan, at: Size, move: Move) -> Text {
+  if move.on is some(on) and plan.who_is_out(at)[on] {
+    wording.out_for_shift([plan.players[on]])
+  } else {
+    "No change of one or two players does this within the limit."
+  }
 }
 
 fn offer_table(plan: Plan, from: Lineup, edit offers: Offers) {

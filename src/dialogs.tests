@@ -1,4 +1,5 @@
 import extra/term_ui as ui
+import ./absence { Absence }
 import ./driver { Driver, down, shows }
 import ./model
 import ./player { Player }
@@ -51,7 +52,7 @@ fn expect_offer_is_as_shown(plan: Plan, at: Size, player: Size, choice: Size, co
   var coach = Driver(plan, size: (columns, 30))
   offers = shown_offers(coach.press("l".repeat(at) + "j".repeat(player) + "\r"))
   from = plan.shifts[at].lineup
-  expect offers.is_empty() == not model.legal_lineups(plan).any(group => {
+  expect offers.is_empty() == not model.legal_lineups(plan, at).any(group => {
     model.changed(from, group) <= 2 and group.has(player) != from.has(player)
   })
 
@@ -114,4 +115,12 @@ test "the selected offer is highlighted and its columns are named, however short
     expect shows(frame.text(), "Off On Points")
     _ = coach.press(down)
   }
+}
+
+test "Enter on a substitute who's out says so, and offers nothing" {
+  var plan = club()
+  plan.set_absence(Absence { player: 4, from_second: 0 })
+  var coach = Driver(plan)
+  expect coach.press("jjjj\r\r").contains("#5 Ed is out for this shift.")
+    and coach.state.plan == plan
 }

@@ -1,42 +1,47 @@
 // What to do when a player has to come off.
 import ./lineup { Lineup, changes, is_legal, newcomer, plays, replaced_count, total_class }
-import ./plan { Plan }
+import ./plan { Plan, can_field }
 import ./workload { time_on_court }
 
-// Returns the lineup within the limit that does without `lost` and changes the fewest players. Ties
-// go to the most points, then to the four with the fewest minutes, and then by the order of the
-// squad.
-pub fn find(plan: Plan, from: Lineup, lost: Size) -> Lineup? {
-  claim (result is none) == is_impossible(plan, lost)
+// Returns the lineup within the limit that does without `lost` and anyone who's out for the shift,
+// and changes the fewest players. Ties go to the most points, then to the four with the fewest
+// minutes, and then by the order of the squad.
+pub fn find(plan: Plan, at: Size, lost: Size) -> Lineup? {
+  require at < plan.shifts.size
+
+  claim (result is none) == is_impossible(plan, at, lost)
   claim if result is some(found) {
-    does_without(plan, lost, found) and every other: Lineup {
-      if does_without(plan, lost, other) {
-        replaced_count(from, found) <= replaced_count(from, other)
+    does_without(plan, at, lost, found) and every other: Lineup {
+      if does_without(plan, at, lost, other) {
+        replaced_count(plan.shifts[at].lineup, found)
+          <= replaced_count(plan.shifts[at].lineup, other)
       }
     }
   }
 
-  claim if result is some(found) { is_best(plan, from, lost, found) }
+  claim if result is some(found) { is_best(plan, at, lost, found) }
 
+  from = plan.shifts[at].lineup
   size = plan.players.size
+  out = plan.who_is_out(at)
   played = workload.seconds_played(plan)
   var best: Candidate? = none
   for a in 0..size {
     for b in a + 1..size {
       // Skipping these two passes over no lineup that's better.
-      invariant is_best_so_far(plan, from, lost, best, (a, b, 0, 0))
+      invariant is_best_so_far(plan, at, from, lost, best, (a, b, 0, 0))
 
-      if needs_more_changes(from, best, a, b) { continue }
+      if out[a] or out[b] or needs_more_changes(from, best, a, b) { continue }
       for c in b + 1..size {
         // Nor does skipping these three.
-        invariant is_best_so_far(plan, from, lost, best, (a, b, c, 0))
+        invariant is_best_so_far(plan, at, from, lost, best, (a, b, c, 0))
 
-        if is_hopeless(plan, from, best, a, b, c) { continue }
+        if out[c] or is_hopeless(plan, from, best, a, b, c) { continue }
         for d in c + 1..size {
-          invariant is_best_so_far(plan, from, lost, best, (a, b, c, d))
+          invariant is_best_so_far(plan, at, from, lost, best, (a, b, c, d))
 
           four: Lineup = [a, b, c, d]
-          if plays(four, lost) or not plan.fits(four) { continue }
+          if plays(four, lost) or not plan.fits(four) or out[d] { continue }
           rank = (
             changes(from, four),
             -plan.half_points(four),
@@ -52,17 +57,18 @@ pub fn find(plan: Plan, from: Lineup, lost: Size) -> Lineup? {
   best?.lineup
 }
 
-spec fn does_without(plan: Plan, lost: Size, four: Lineup) -> Bool {
-  is_legal(four, plan.players, plan.limit_half_points) and not four.has(lost)
+spec fn does_without(plan: Plan, at: Int, lost: Size, four: Lineup) -> Bool {
+  can_field(plan, at, four) and not four.has(lost)
 }
 
-pub spec fn is_impossible(plan: Plan, lost: Size) -> Bool {
-  every four: Lineup { not does_without(plan, lost, four) }
+pub spec fn is_impossible(plan: Plan, at: Int, lost: Size) -> Bool {
+  every four: Lineup { not does_without(plan, at, lost, four) }
 }
 
-pub spec fn is_best(plan: Plan, from: Lineup, lost: Size, four: Lineup) -> Bool {
-  does_without(plan, lost, four) and every other: Lineup {
-    if does_without(plan, lost, other) { is_preferred(plan, from, four, other) }
+pub spec fn is_best(plan: Plan, at: Int, lost: Size, four: Lineup) -> Bool {
+  shift = plan.shifts.get(at) else return false
+  does_without(plan, at, lost, four) and every other: Lineup {
+    if does_without(plan, at, lost, other) { is_preferred(plan, shift.lineup, four, other) }
   }
 }
 
@@ -117,20 +123,21 @@ fn is_hopeless(plan: Plan, from: Lineup, best: Candidate?, a: Size, b: Size, c: 
 // No lineup that the search has passed on its way to `next` is better than `best`.
 spec fn is_best_so_far(
   plan: Plan,
+  at: Int,
   from: Lineup,
   lost: Size,
   best: Candidate?,
   next: (Int, Int, Int, Int),
 ) -> Bool {
   if best is some(leader)
-      and not (does_without(plan, lost, leader.lineup)
+      and not (does_without(plan, at, lost, leader.lineup)
         and leader.rank == merit(plan, from, leader.lineup)
         and in_squad_order(leader.lineup) < next) {
     return false
   }
 
   every other: Lineup {
-    if in_squad_order(other) < next and does_without(plan, lost, other) {
+    if in_squad_order(other) < next and does_without(plan, at, lost, other) {
       best is some(leader) and is_preferred(plan, from, leader.lineup, other)
     }
   }

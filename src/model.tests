@@ -3,10 +3,28 @@ import ./plan { Plan }
 
 const digits = ascii_set("0123456789")
 
-// Every way to choose four players, within the limit.
-pub fn legal_lineups(plan: Plan) -> List<List<Size>> {
+pub fn is_away(plan: Plan, player: Size, second: Int) -> Bool {
+  plan.absences.any(away => {
+    back = away.back_at_second else (60 * plan.game_minutes)
+    away.player == player and away.from_second <= second < back
+  })
+}
+
+// Goes through the shift second by second.
+pub fn is_out(plan: Plan, at: Size, player: Size) -> Bool {
+  start = plan.shifts[..at].sum(shift => shift.seconds)
+  for second in start..start + plan.shifts[at].seconds {
+    if is_away(plan, player, second) { return true }
+  }
+
+  false
+}
+
+// Every way to choose four players who aren't out for the shift, within the limit.
+pub fn legal_lineups(plan: Plan, at: Size) -> List<List<Size>> {
   var groups: List<List<Size>> = [[]]
   for player in 0..plan.players.size {
+    if is_out(plan, at, player) { continue }
     for group in copy groups {
       if group.size < 4 { groups.push(group + [player]) }
     }
@@ -32,9 +50,10 @@ pub fn trail(plan: Plan, player: Size) -> Text {
 }
 
 // The fewest changes, the most points, the fewest minutes, and then the order of the squad.
-pub fn fallback(plan: Plan, from: [Size], lost: Size) -> List<Size>? {
+pub fn fallback(plan: Plan, at: Size, lost: Size) -> List<Size>? {
+  from = plan.shifts[at].lineup
   played = List.filled_by(plan.players.size, player => trail(plan, player).count("x"))
-  legal_lineups(plan)
+  legal_lineups(plan, at)
     .filter(group => not group.has(lost))
     .sorted()
     .min_by(group => (changed(from, group), -total(plan, group), group.sum(each => played[each])))

@@ -1,4 +1,5 @@
 // Plans for tests to start from.
+import ./absence { Absence }
 import ./lineup { Lineup }
 import ./plan { Plan }
 import ./plan_file
@@ -55,6 +56,24 @@ pub fn Sample.plan(self) -> Plan {
     plan.set_lineup(at, stint.lineup(@classes.size))
   }
 
+  plan
+}
+
+// An absence in a generated game. One that would end after the game has no return.
+pub data Injury { pick: u8, from: u8, seconds: u8 }
+pub type Injuries = List<Injury> where it.size <= 4
+
+pub fn Injury.absence(self, plan: Plan) -> Absence {
+  from_second = Int(@from) % 60
+  back = from_second + 1 + Int(@seconds) % 60
+  back_at_second: Int? = if back <= 60 { back } else { none }
+  Absence { player: @pick % plan.players.size, from_second, back_at_second }
+}
+
+// Nothing is mended, so some of those who are out are still on court.
+pub fn Sample.plan_after(self, injuries: [Injury]) -> Plan {
+  var plan = @plan()
+  for injury in injuries { plan.set_absence(injury.absence(plan)) }
   plan
 }
 

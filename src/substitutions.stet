@@ -1,13 +1,14 @@
 // The single and paired substitutions that keep a shift within the limit.
-import ./lineup { Lineup, changes, is_legal, plays, replaced_count, swapped, total_class }
-import ./plan { Plan }
+import ./lineup { Lineup, changes, plays, replaced_count, swapped, total_class }
+import ./plan { Plan, can_field }
 
 // What the coach wants: to take a player off, to bring one on, or both.
 pub data Move { off: Size? = none, on: Size? = none }
 
-pub spec fn is_offerable(plan: Plan, from: Lineup, move: Move, four: Lineup) -> Bool {
-  is_legal(four, plan.players, plan.limit_half_points)
-    and 1 <= replaced_count(from, four) <= 2
+pub spec fn is_offerable(plan: Plan, at: Size, move: Move, four: Lineup) -> Bool {
+  shift = plan.shifts.get(at) else return false
+  can_field(plan, at, four)
+    and 1 <= replaced_count(shift.lineup, four) <= 2
     and not (move.off is some(off) and four.has(off))
     and not (move.on is some(on) and not four.has(on))
 }
@@ -17,14 +18,15 @@ spec fn place(plan: Plan, from: Lineup, four: Lineup) -> (Int, Int) {
   (replaced_count(from, four), -total_class(four, plan.players))
 }
 
-// Returns the lineups that make this move by changing one or two players, and that fit.
-// Singles come before pairs, and then those that use more of the limit come first.
+// Returns the lineups that make this move by changing one or two players, that fit, and that hold
+// nobody who's out. Singles come before pairs, and then those that use more of the limit come
+// first.
 pub fn offers(plan: Plan, at: Size, move: Move) -> List<Lineup> {
   require at < plan.shifts.size
 
-  claim every four in result { is_offerable(plan, plan.shifts[at].lineup, move, four) }
+  claim every four in result { is_offerable(plan, at, move, four) }
   claim every four: Lineup {
-    if is_offerable(plan, plan.shifts[at].lineup, move, four) { result.has(four) }
+    if is_offerable(plan, at, move, four) { result.has(four) }
   }
 
   claim every i in 1..result.size {
@@ -33,8 +35,11 @@ pub fn offers(plan: Plan, at: Size, move: Move) -> List<Lineup> {
   }
 
   from = plan.shifts[at].lineup
-  var found =
-    nearby(from, plan.players.size).filter(four => plan.fits(four) and move.is_made_by(four))
+  out = plan.who_is_out(at)
+  var found = nearby(from, plan.players.size).filter(four => {
+    plan.fits(four) and move.is_made_by(four) and not four.any(player => out[player])
+  })
+
   found.sort_by(four => (changes(from, four), -plan.half_points(four)))
   found
 }

@@ -3,6 +3,7 @@ import unicode
 import ./clock
 import ./lineup { Lineup, coming_on, going_off, is_legal, only_in, total_class }
 import ./plan { Plan, start_of }
+import ./player { Player }
 import ./points
 
 pub table Status | mark: Str | label: Str {
@@ -49,6 +50,11 @@ pub spec fn is_shift_heading(line: [u8], plan: Plan, at: Int) -> Bool {
   span = clock.written(start) + "-" + clock.written(start + shift.seconds)
   share = points.written(total) + " of " + points.written(plan.limit_half_points)
   line == "Shift " + signed_decimal(at + 1) + "  " + span + "  " + share + "  " + verdict
+}
+
+pub fn out_for_shift(players: [Player]) -> Text {
+  verb = if players.size == 1 { "is" } else { "are" }
+  "{players.map(player => player.label()).join(", ")} {verb} out for this shift."
 }
 
 pub table OfferColumn | title: Str {

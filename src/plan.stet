@@ -472,7 +472,8 @@ fn rechecked(shifts: [Shift], players: [Player], limit: HalfPoints) -> List<Shif
   })
 }
 
-// Replaces any absence that the player had. The shifts that hold them during it become drafts.
+// Replaces any absence that the player had. A shift that holds them is split where the absence
+// starts or ends, and the parts inside it become drafts.
 pub fn Plan.set_absence(edit self, away: Absence) {
   require away.player < @players.size, away.from_second >= 0
 
@@ -490,6 +491,8 @@ pub fn Plan.set_absence(edit self, away: Absence) {
     none => @absences.push(away)
   }
 
+  @shifts = split_at(@shifts, away.player, away.from_second)
+  if away.back_at_second is some(back) { @shifts = split_at(@shifts, away.player, back) }
   @shifts = absences_checked(@shifts, @absences)
 }
 
@@ -508,6 +511,24 @@ pub spec fn is_absence_set(before: Plan, after: Plan, player: Size, away: Absenc
       after.absences.has(other)
         == if other.player == player { away == other } else { before.absences.has(other) }
     }
+}
+
+// If the player is on court in a shift that has this time inside it, that shift becomes two.
+fn split_at(shifts: [Shift], player: Size, second: Int) -> List<Shift> {
+  var parts = List<Shift>(), start = 0
+  for shift in shifts {
+    end = start + shift.seconds
+    if plays(shift.lineup, player) and start < second < end {
+      parts.push(Shift { ..shift, seconds: second - start })
+      parts.push(Shift { ..shift, seconds: end - second })
+    } else {
+      parts.push(shift)
+    }
+
+    start = end
+  }
+
+  parts
 }
 
 // Withdraws the approval of each shift that holds someone who's out.

@@ -20,9 +20,9 @@ const workload_width = " 999:59  off 99:59".size
 const muted = Style { dim: true }
 
 table status_color(status: Status) -> Color {
-  :approved => :green
-  :draft    => :yellow
-  :over     => :red
+  :approved                             => :green
+  :draft                                => :yellow
+  :player_out or :over or :over_and_out => :red
 }
 
 pub fn show(edit state: App) {
@@ -171,12 +171,13 @@ fn draw_shift(edit frame: Frame, state: App, layout: Layout, at: Size) {
   column = layout.shift_column(at) + 1
   width = layout.shift_width - 1
   footer = layout.player_row(layout.players.end)
+  out = plan.who_is_out(at)
 
   number = unicode.center("{at + 1}", width)
   put(edit frame, column, 0, number, Style { reverse: at == state.shift })
   put(edit frame, column, 1, unicode.center(clock.text(plan.start(at)), width), muted)
   for player in layout.players.first..layout.players.end {
-    (text, cell_style) = cell(state, at, player, style)
+    (text, cell_style) = cell(state, at, player, out, style)
     row = layout.player_row(player)
     put(edit frame, column, row, unicode.center(text, width), cell_style)
     if at == state.shift and player == state.player {
@@ -190,14 +191,14 @@ fn draw_shift(edit frame: Frame, state: App, layout: Layout, at: Size) {
 }
 
 // While a player is held, each possible partner's cell shows the total after that swap.
-fn cell(state: App, at: Size, player: Size, on_court: Style) -> (Text, Style) {
+fn cell(state: App, at: Size, player: Size, out: [Bool], on_court: Style) -> (Text, Style) {
   plan = state.plan
   four = plan.shifts[at].lineup
   if at == state.shift and state.held == player {
     return ("held", Style { color: :cyan, reverse: true })
   }
 
-  if at == state.shift and state.swap_with_held(player) is some((off, on)) {
+  if at == state.shift and state.swap_with_held(player) is some((off, on)) and not out[on] {
     after = swapped(four, off, on)
     total = points.text(plan.half_points(after))
     return if plan.fits(after) {
@@ -207,5 +208,9 @@ fn cell(state: App, at: Size, player: Size, on_court: Style) -> (Text, Style) {
     }
   }
 
-  if plays(four, player) { ("■■■", on_court) } else { ("·", muted) }
+  if plays(four, player) {
+    return (if out[player] { "■OUT■" } else { "■■■" }, on_court)
+  }
+
+  if out[player] { ("out", Style {}) } else { ("·", muted) }
 }

@@ -1,6 +1,7 @@
+import ./absence { Absence }
 import ./driver { Driver, down, escape, right, shows }
 import ./model
-import ./samples { Sample, club, plan_with }
+import ./samples { Injuries, Sample, club, plan_with }
 
 test "the board shows who plays each shift, and its points" {
   var plan = club()
@@ -246,5 +247,46 @@ test "at any width, a number on the board is whole or ends in an ellipsis" {
     for row, numbers in grid_numbers(state, columns) {
       for number in numbers { expect whole[row].has(number) }
     }
+  }
+}
+
+test "the board shows who's out, and marks a shift that holds one even if it's over the limit" {
+  var plan = club()
+  plan.set_lineup(3, [0, 1, 2, 7])
+  plan.set_absence(Absence { player: 1, from_second: 960 })
+  plan.set_absence(Absence { player: 4, from_second: 0, back_at_second: 481 })
+  var coach = Driver(plan)
+  screen = coach.press("")
+  expect shows(screen, "2 Bo 2.0 ■■■ ■■■ ■OUT■ ■OUT■") and shows(screen, "5 Ed 3.0 out out · ·")
+  expect shows(screen, "draft draft OUT! OVER!")
+
+  // While Ann is held, Ed isn't shown as a swap.
+  holding = coach.press(" ")
+  expect shows(holding, "5 Ed 3.0 out out · ·") and shows(holding, "6 Flo 2.5 7.0 · · ·")
+}
+
+test "the cursor's cell and its shift's heading say who's out" (
+  sample: Sample,
+  injuries: Injuries,
+  shift: u8,
+) {
+  plan = sample.plan_after(injuries)
+  at = shift % plan.shifts.size
+  four = plan.shifts[at].lineup
+  var coach = Driver(plan, size: (60, 18))
+  is_marked = coach.press("l".repeat(at)).contains("PLAYER OUT")
+  expect is_marked
+    == (four.any(player => model.is_out(plan, at, player))
+      and model.total(plan, four) <= sample.limit)
+
+  for player in 0..plan.players.size {
+    expect shows(coach.frame().text(), match (four.has(player), model.is_out(plan, at, player)) {
+      (true, true) => "[■OUT■]"
+      (true, false) => "[ ■■■ ]"
+      (false, true) => "[ out ]"
+      (false, false) => "[ · ]"
+    })
+
+    _ = coach.press("j")
   }
 }

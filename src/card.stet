@@ -1,5 +1,6 @@
 // The bench card, as plain text. It has a heading, a section for each shift and everyone's minutes.
 import unicode
+import ./absence { Absence }
 import ./clock
 import ./fallback
 import ./lineup { Lineup, coming_on, going_off, only_in, total_class }
@@ -49,7 +50,7 @@ pub fn section(plan: Plan, at: Size) -> List<Text> {
 fn heading(plan: Plan) -> List<Text> {
   limit = points.text(plan.limit_half_points)
   approved = plan.shifts.count(shift => shift.is_approved)
-  [
+  var lines: List<Text> = [
     "BENCH CARD  Limit {limit}  Game {clock.text(60 * plan.game_minutes)}",
     if plan.shifts.is_empty() {
       "There are no shifts until the squad has four players."
@@ -57,6 +58,18 @@ fn heading(plan: Plan) -> List<Text> {
       "Shifts approved: {approved} of {plan.shifts.size}"
     },
   ]
+
+  for player in 0..plan.players.size {
+    if plan.absence_of(player) is some(away) { lines.push(absence_line(plan, away)) }
+  }
+
+  lines
+}
+
+// Such as "Out: #7 Ben from 18:00, back at 20:00".
+fn absence_line(plan: Plan, away: Absence) -> Text {
+  back = away.back_at_second.map(second => ", back at {clock.text(second)}") else ""
+  "Out: {plan.players[away.player].label()} from {clock.text(away.from_second)}{back}"
 }
 
 // A shift has its heading, then who goes off and on if anyone does, its four, and their fallbacks.

@@ -1,3 +1,4 @@
+import ./absence { Absence }
 import ./model
 import ./player { Player }
 import ./samples { Injuries, Sample, club, plan_with }
@@ -113,4 +114,17 @@ test "the card counts the approved shifts, and has everyone's minutes" (
 
   rows.push("Total 4:00")
   expect section(plan, plan.shifts.size + 1).map(line => line.words().list().join(" ")) == rows
+}
+
+test "the card lists absences in the order of the squad, and marks the shifts that hold one" {
+  var plan = club()
+  plan.set_lineup(3, [0, 1, 2, 4])
+  plan.set_absence(Absence { player: 6, from_second: 65, back_at_second: 1920 })
+  plan.set_absence(Absence { player: 1, from_second: 960 })
+  expect section(plan, 0)[1..]
+    == ["Shifts approved: 0 of 4", "Out: #2 Bo from 16:00", "Out: #7 Gus from 1:05, back at 32:00"]
+
+  expect section(plan, 2)[0].ends_with("8.0 of 8.0  DRAFT")
+  expect section(plan, 3)[0].ends_with("8.0 of 8.0  PLAYER OUT")
+  expect section(plan, 4)[0].ends_with("10.5 of 8.0  OVER THE LIMIT")
 }

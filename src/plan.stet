@@ -110,6 +110,9 @@ pub spec fn start_of(shifts: [Shift], at: Int) -> Int {
 }
 
 pub fn Plan.absence_of(self, player: Size) -> Absence? {
+  claim every away in @absences { (away.player == player) == (result == away) }
+  claim if result is some(away) { @absences.has(away) }
+
   @absences.first_where(away => away.player == player)
 }
 
@@ -129,6 +132,16 @@ pub fn Plan.who_is_out(self, at: Size) -> List<Bool> {
   }
 
   out
+}
+
+// Says whether any of the shift's four is out for it.
+pub fn Plan.holds_absent(self, at: Size) -> Bool {
+  require at < @shifts.size
+
+  claim result == not is_available(@shifts[at].lineup, @absences, @shifts, at)
+
+  out = @who_is_out(at)
+  @shifts[at].lineup.any(player => out[player])
 }
 
 fn Plan.refuse_any_out(self, at: Size, players: [Size]) {

@@ -2,25 +2,35 @@
 import unicode
 import ./clock
 import ./lineup { Lineup, coming_on, going_off, is_legal, only_in, total_class }
-import ./plan { Plan, start_of }
+import ./plan { Plan, is_available, start_of }
 import ./player { Player }
 import ./points
 
 pub table Status | mark: Str | label: Str {
   approved       | "OK"      | "approved"
   draft          | "draft"   | "DRAFT"
+  player_out     | "OUT!"    | "PLAYER OUT"
   over           | "OVER"    | "OVER THE LIMIT"
+  over_and_out   | "OVER!"   | "OVER THE LIMIT"
 }
 
 pub fn status(plan: Plan, at: Size) -> Status {
   require at < plan.shifts.size
 
   claim (result is :approved) == plan.shifts[at].is_approved
-  claim (result is :over)
+  claim (result is :over | :over_and_out)
     == not is_legal(plan.shifts[at].lineup, plan.players, plan.limit_half_points)
+  claim (result is :player_out | :over_and_out)
+    == not is_available(plan.shifts[at].lineup, plan.absences, plan.shifts, at)
 
   shift = plan.shifts[at]
-  if shift.is_approved { :approved } else if plan.fits(shift.lineup) { :draft } else { :over }
+  if shift.is_approved { return :approved }
+  match (plan.fits(shift.lineup), plan.holds_absent(at)) {
+    (true, false) => :draft
+    (true, true) => :player_out
+    (false, false) => :over
+    (false, true) => :over_and_out
+  }
 }
 
 // Such as "Shift 2  8:00-16:00  7.5 of 8.0  approved".
@@ -41,6 +51,8 @@ pub spec fn is_shift_heading(line: [u8], plan: Plan, at: Int) -> Bool {
   total = total_class(shift.lineup, plan.players)
   verdict = if total > plan.limit_half_points {
     "OVER THE LIMIT"
+  } else if not is_available(shift.lineup, plan.absences, plan.shifts, at) {
+    "PLAYER OUT"
   } else if shift.is_approved {
     "approved"
   } else {

@@ -1,7 +1,8 @@
 // The state of the interface, and what the coach can do to it. Nothing here draws or uses a port.
 import ./clock
-import ./forms { Mistake, PlayerForm }
+import ./forms { AbsenceForm, Mistake, PlayerForm }
 import ./lineup { Lineup, is_legal, plays, swapped }
+import ./mending { Report }
 import ./plan {
   Plan, Refusal, brings_on_absent, can_field, can_resize, is_approval_set, is_lineup_set, is_out,
   is_removed, is_resized, is_split,
@@ -23,6 +24,7 @@ pub type Dialog =
   | limit(Text)
   | game_length(Text)
   | shift_length(Text)
+  | absence(AbsenceForm)
   | offers(Offers)
   | help
 
@@ -34,8 +36,8 @@ pub data Offers {
   over_limit: Lineup? = none,
 }
 
-// What the last key did, or why it did nothing.
-pub data Notice { text: Text, is_problem: Bool = false }
+// What the last key did, or why it did nothing. One that has to be read to its end `wraps`.
+pub data Notice { text: Text, is_problem: Bool = false, wraps: Bool = false }
 
 // The plan as it was before a change, and the shift that the cursor was in.
 pub data Version { plan: Frozen<Plan>, shift: Size }
@@ -74,10 +76,10 @@ pub fn App.move_cursor(edit self, players: Int, shifts: Int) {
 fn App.change(edit self, make: fn(edit Plan) fails Refusal | Mistake) -> Bool {
   var changed = copy @plan
   make(edit changed) catch e {
-    @warn(match e {
-      Refusal(refusal) => explain(refusal)
-      Mistake(mistake) => mistake.message
-    })
+    match e {
+      Refusal(refusal) => @refuse(refusal)
+      Mistake(mistake) => @warn(mistake.message)
+    }
 
     return false
   }
@@ -129,18 +131,27 @@ fn App.change_points(edit self, make: fn(edit Plan) fails Refusal | Mistake) {
   before = copy @plan.shifts
   if not @change(make) { return }
 
-  var withdrawn = List<Text>()
+  var withdrawn = List<Size>()
   for at, shift in before {
-    if shift.is_approved and not @plan.shifts[at].is_approved { withdrawn.push("{at + 1}") }
+    if shift.is_approved and not @plan.shifts[at].is_approved { withdrawn.push(at) }
   }
 
   if not withdrawn.is_empty() {
-    noun = if withdrawn.size == 1 { "shift" } else { "shifts" }
-    @warn("Over the limit now. No longer approved: {noun} {withdrawn.join(", ")}.")
+    @warn("Over the limit now. No longer approved: {shift_numbers(withdrawn)}.")
   }
 }
 
+// Such as "shifts 1, 3".
+fn shift_numbers(shifts: [Size]) -> Text {
+  noun = if shifts.size == 1 { "shift" } else { "shifts" }
+  "{noun} {shifts.map(at => "{at + 1}").join(", ")}"
+}
+
 fn App.warn(edit self, text: Str) { @notice = Notice { text, is_problem: true } }
+
+fn App.refuse(edit self, refusal: Refusal) {
+  @notice = Notice { text: explain(refusal), is_problem: true, wraps: refusal is :players_out(_) }
+}
 
 fn explain(refusal: Refusal) -> Text {
   match refusal {
@@ -237,9 +248,34 @@ pub fn App.submit(edit self) {
     :game_length(typed) => @set_game_length(typed)
     :shift_length(typed) =>
       @change_shift((edit next, at) => next.resize_shift(at, forms.read_seconds(typed)))
+    :absence(form) => @submit_absence(form)
     :help => @dialog = none
     :offers(offers) => if offers.lineups.get(offers.selected) is some(four) { @set_lineup(four) }
   }
+}
+
+pub fn App.open_absence(edit self) {
+  @dialog = :absence(match @plan.absence_of(@player) {
+    some(away) => AbsenceForm.of(away)
+    none => AbsenceForm { from: clock.text(@plan.start(@shift)) }
+  })
+}
+
+fn App.submit_absence(edit self, form: AbsenceForm) {
+  player = @player
+  var report: Report? = none
+  _ = @change((edit next) => match form.read(player) {
+    some(away) => report = mending.mark_out(edit next, away)
+    none => next.clear_absence(player)
+  })
+
+  Report { mended, unmended } = report else return
+  var text = "Mended {mended.with_noun("shift", "shifts")}."
+  if not unmended.is_empty() {
+    text.add(" Couldn't mend {shift_numbers(unmended)}: no fallback.")
+  }
+
+  @notice = Notice { text, is_problem: not unmended.is_empty(), wraps: true }
 }
 
 spec fn whole_minutes(typed: Str) -> Int? {
@@ -388,7 +424,7 @@ pub fn App.pick(edit self) {
     return
   }
 
-  if @plan.who_is_out(@shift)[on] { return @warn(explain(:players_out([@plan.players[on]]))) }
+  if @plan.who_is_out(@shift)[on] { return @refuse(:players_out([@plan.players[on]])) }
 
   four = swapped(@lineup(), off, on)
   if @plan.fits(four) { @set_lineup(four) } else { @offer(Move { off, on }, over_limit: four) }

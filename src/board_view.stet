@@ -48,6 +48,7 @@ fn handle_keys(edit state: App) {
 
   if ui.is_pressed(:enter, help: "offers") { state.suggest() }
   if ui.is_pressed(:char('a'), help: "approve") { state.toggle_approval() }
+  if ui.is_pressed(:char('o')) { state.open_absence() }
   if ui.is_pressed(:char('c')) { state.copy_lineup() }
   if ui.is_pressed(:char('v')) { state.paste_lineup() }
   if ui.is_pressed(:char('s'), help: "split") { state.split_shift() }

@@ -3,9 +3,10 @@ import extra/term_ui as ui
 import extra/tui { Style }
 import ./app { App, Notice, Offers }
 import ./clock
-import ./forms { PlayerForm }
+import ./forms { AbsenceForm, PlayerForm }
 import ./lineup { Lineup }
 import ./plan { Plan }
+import ./player { Player }
 import ./points
 import ./substitutions { Move }
 import ./wording { OfferColumn }
@@ -26,6 +27,7 @@ const help_text = """
   Board     Space    pick a player up, then swap with another
             Enter    substitutions that fit, for this player
             a        approve this shift, or withdraw that
+            o        mark this player out, or clear that
             c  v     copy this lineup, paste it
             s  x     split this shift, remove it
             t  + -   type its length, or change it by 30 seconds
@@ -49,6 +51,7 @@ pub fn show(edit state: App) {
     :shift_length(typed) => framed("Length of shift {state.shift + 1}", state.notice, () => {
       field("Time", edit typed, clock.text(state.plan.shifts[state.shift].seconds))
     })
+    :absence(form) => absence_form(state.plan.players[state.player], edit form, state.notice)
     :help => framed("Keys", none, () => {
       for line in help_text.lines() { ui.label(line) }
       ui.is_pressed(:enter) or ui.is_pressed(:char('?'))
@@ -66,10 +69,8 @@ pub fn show(edit state: App) {
 
 pub fn notice_line(notice: Notice?) {
   shown = notice else return ui.label("")
-  ui.label(shown.text, style: Style {
-    color: if shown.is_problem { :red } else { :cyan },
-    bold: true,
-  })
+  style = Style { color: if shown.is_problem { :red } else { :cyan }, bold: true }
+  if shown.wraps { ui.text(shown.text, style: style) } else { ui.label(shown.text, style: style) }
 }
 
 type Outcome = open | submitted | drafted(Lineup) | canceled
@@ -102,6 +103,13 @@ fn player_form(title: Str, edit form: PlayerForm, notice: Notice?) -> Outcome {
     if field("Shirt", edit form.shirt, "0 to 99, then Enter") { ui.focus("Name") }
     if field("Name", edit form.name, "") { ui.focus("Class") }
     field("Class", edit form.class, "such as 2.5")
+  })
+}
+
+fn absence_form(player: Player, edit form: AbsenceForm, notice: Notice?) -> Outcome {
+  framed("Absence of {player.label()}", notice, () => {
+    if field("Out from", edit form.from, "no absence") { ui.focus("Back at") }
+    field("Back at", edit form.back, "the rest of the game")
   })
 }
 

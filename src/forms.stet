@@ -1,5 +1,6 @@
 // What the coach types into a dialog, and how it's read.
 import unicode
+import ./absence { Absence }
 import ./clock
 import ./plan { GameMinutes }
 import ./player { Name, Player, Shirt }
@@ -45,6 +46,32 @@ fn read_name(typed: Str) -> Name {
   name = unicode.trim(typed)
   if name.is_blank() { fail Mistake.no_name }
   Name.of(name) else fail Mistake.bad_name
+}
+
+pub data AbsenceForm { from: Text, back: Text = "" }
+
+pub fn AbsenceForm.of(away: Absence) -> AbsenceForm {
+  AbsenceForm {
+    from: clock.text(away.from_second),
+    back: away.back_at_second.map(second => clock.text(second)) else "",
+  }
+}
+
+pub spec fn AbsenceForm.describes(self, away: Absence) -> Bool {
+  not @from.is_blank() and clock.parse(@from) == away.from_second and match away.back_at_second {
+    some(second) => not @back.is_blank() and clock.parse(@back) == second
+    none => @back.is_blank()
+  }
+}
+
+// Returns none if the start was emptied, whatever the return is.
+pub fn AbsenceForm.read(self, player: Size) -> Absence? {
+  if @from.is_blank() { return none }
+  Absence {
+    player,
+    from_second: read_seconds(@from),
+    back_at_second: if @back.is_blank() { none } else { read_seconds(@back) },
+  }
 }
 
 pub fn read_points(typed: Str) -> HalfPoints { points.parse(typed) else fail Mistake.bad_points }

@@ -4,7 +4,7 @@ import server/scenarios {
   HostProcess, becomes_true, main_host, read_file, run_command, start_command, write_file,
 }
 import ./plan { Plan }
-import ./samples { club }
+import ./samples { club, example }
 
 fn screen(program: HostProcess) -> Text {
   var pane = tui.Pane.new(80, 24, 0)
@@ -42,6 +42,25 @@ test "a new plan is saved, and is there the next time" with scenarios {
     first.type_text("q")
     expect first.wait_for_exit(1s) == 0
     press(start(), "", "Ann")
+  })
+}
+
+test "an absence is saved, printed and cleared" with scenarios {
+  scenarios.run(main, autostart: false, () => {
+    write_file("plan.json", plan_file.encode(example()))
+    first = start()
+    press(first, "jo\x1518\r20\r", "Mended 1 shift.")
+    first.type_text("q")
+    expect first.wait_for_exit(1s) == 0
+    expect run_command("plan.json --card").stdout
+      .contains("\nOut: #7 Ben from 18:00, back at 20:00\n")
+
+    mended = saved_plan().shifts
+    second = start()
+    second.type_text("jo\x15\r\rq")
+    expect second.wait_for_exit(1s) == 0
+    expect not run_command("plan.json --card").stdout.contains("Out:")
+    expect mended.size == 9 and saved_plan().shifts == mended
   })
 }
 

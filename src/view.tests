@@ -1,5 +1,5 @@
 import extra/term_ui as ui
-import ./driver { Driver, escape }
+import ./driver { Driver, escape, shows }
 import ./model
 import ./plan { Plan }
 import ./plan_file
@@ -11,7 +11,8 @@ import ./card
 
 test "? lists the keys" {
   var coach = Driver(club())
-  expect coach.press("?").contains("split this shift")
+  screen = coach.press("?")
+  expect screen.contains("split this shift") and shows(screen, "o mark this player out")
   expect not coach.press(each(escape, "?", "\r")).contains("split this shift")
 }
 
@@ -31,7 +32,7 @@ const inputs: List<Text> = [
   "1", "1", "2", "3", "j", "j", "jjj", "k", "l", "l", "h", " ", " ", " jjjj ", "\r", "\r", "d", "a",
   "a", "c", "v", "s", "x", "+", "-", "u", "u", "?", "\x1b", "\x1b[B", "\t", "t0:01\r", "t3\r",
   "L7\r", "L9.5\r", "G1\r", "G40\r", "2n20\rMo\r0.5\r", "2n21\r李娜\r3.5\r", "2\r\r\r\x153\r",
-  "2jjjjjjjx",
+  "2jjjjjjjx", "o", "o\r\r", "o\r\r", "o\x150:04\r\x150:20\r", "o\x155\r\x1512\r", "o\x15\r\r",
 ]
 
 type Columns = Int where 1 <= it <= 120
@@ -42,6 +43,10 @@ fn expect_rules_hold(plan: Plan) {
   for shift in plan.shifts {
     expect Set.of(shift.lineup).size == 4
     expect not shift.is_approved or model.total(plan, shift.lineup) <= plan.limit_half_points
+  }
+
+  for at, shift in plan.shifts {
+    expect not shift.is_approved or not shift.lineup.any(player => model.is_out(plan, at, player))
   }
 
   expect plan.players.size < 4 or workload.seconds_played(plan).sum() == 240 * plan.game_minutes
@@ -90,6 +95,9 @@ test "no key but a or u approves a lineup, and open offers are never out of date
 
     if coach.state.dialog is some(:offers(shown)) {
       expect shown.lineups == substitutions.offers(coach.state.plan, coach.state.shift, shown.move)
+      for four in shown.lineups {
+        expect not four.any(player => model.is_out(coach.state.plan, coach.state.shift, player))
+      }
     }
   }
 }
@@ -127,7 +135,7 @@ test "any name is saved as it is, is whole on the card, and can be drawn on ever
   expect lines.any(line => line.starts_with("#1 {name} ") and line.ends_with(" 3.5    32:00"))
 
   var coach = Driver(plan)
-  for keys in ["", "\r", escape + "2", "\r", escape + "3"] {
+  for keys in ["", "\r", escape + "o", escape + "2", "\r", escape + "3"] {
     expect coach.press(keys).contains("Four")
   }
 }

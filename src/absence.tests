@@ -1,0 +1,102 @@
+// Taking players out of the example plan, by the keys that a coach would press.
+import ./app { App }
+import ./card
+import ./driver { Driver, escape, shows }
+import ./samples { example, plan_with }
+
+const clear = "\x15"
+
+// The keys that put the cursor on this row of this shift. Both count from 1, as on the screen.
+fn go(shift: Int, row: Int) -> Text {
+  "h".repeat(12) + "k".repeat(8) + "l".repeat(shift - 1) + "j".repeat(row - 1)
+}
+
+fn mark(row: Int, from: Str, back: Str = "") -> Text {
+  "{go(1, row)}o{clear}{from}\r{clear}{back}\r"
+}
+
+fn names(state: App, shift: Int) -> Text {
+  state.plan.shifts[shift - 1].lineup.map(player => state.plan.players[player].name).join(" ")
+}
+
+fn out_lines(state: App) -> List<Text> { copy card.section(state.plan, 0)[2..] }
+
+test "marking a player out says how many shifts were mended, and one undo takes it all back" {
+  var coach = Driver(example())
+  expect coach.press(mark(1, "10:00")).contains("Mended 3 shifts.")
+  expect card.text(coach.state.plan).contains("Shifts approved: 4 of 8\nOut: #3 Amara from 10:00\n")
+  _ = coach.press("u")
+  expect coach.state.plan == example()
+}
+
+test "the form opens with the player's absence, or else with the shift's start" {
+  var coach = Driver(example())
+  screen = coach.press(go(3, 2) + "o")
+  expect screen.contains("#7 Ben") and shows(screen, "Out from 8:00")
+  expect shows(screen, "Back at the rest of the game")
+  reopened = coach.press(escape + mark(2, "18", "20:30") + "o")
+  expect shows(reopened, "Out from 18:00") and shows(reopened, "Back at 20:30")
+}
+
+test "clearing an absence that isn't there changes nothing" {
+  var coach = Driver(example())
+  _ = coach.press(mark(1, each("", " "), each("", "soon")))
+  expect coach.state.dialog is none
+    and coach.state.plan == example()
+    and coach.state.history.is_empty()
+}
+
+test "a substitute who's out is in no fallback or offer, and can't be swapped or pasted in" {
+  var coach = Driver(example())
+  screen = coach.press(mark(5, "0:00", "4:00"))
+  expect screen.contains("Mended 0 shifts.") and coach.state.plan.shifts == example().shifts
+  expect shows(screen, "Lose #3 Amara -> on #15 Farah (7.0)")
+  expect shows(screen, "Lose #12 Dev -> on #15 Farah, #21 Gus; also off #3 Amara (8.0)")
+  expect shows(coach.press(go(3, 1)), "Lose #3 Amara -> on #4 Eli (7.5)")
+
+  _ = coach.press(go(1, 1) + "\r")
+  some(:offers(offers)) = copy coach.state.dialog else panic("there are no offers")
+  expect offers.lineups.size == 12 and not offers.lineups.any(four => four.has(4))
+
+  // For Amara either way round, for Ben (which is over the limit too), and with shift 2's lineup.
+  keys = each(" jjjj ", "jjjj kkkk ", "j jjj ", "lchv")
+  expect coach.press(escape + keys).contains("#4 Eli is out for this shift.")
+  _ = coach.press("d")
+  expect coach.state.dialog is none and coach.state.plan.shifts == example().shifts
+}
+
+test "a shift that can't be mended is named, and has no fallbacks" {
+  var coach = Driver(example())
+  _ = coach.press(mark(4, "24:00") + mark(8, "24:00"))
+  expect names(coach.state, 6) == "Ben Carmen Farah Gus"
+    and names(coach.state, 7) == names(coach.state, 6)
+  expect coach.press(mark(7, "28:00"))
+    .contains("Mended 0 shifts. Couldn't mend shift 7: no fallback.")
+  screen = coach.press(go(7, 1))
+  expect names(coach.state, 7) == "Ben Carmen Farah Gus"
+  expect screen.contains("PLAYER OUT") and screen.count("NO FALLBACK") == 4
+  expect out_lines(coach.state)
+    == ["Out: #12 Dev from 24:00", "Out: #21 Gus from 28:00", "Out: #2 Hana from 24:00"]
+}
+
+test "every shift that can't be mended is named, even on a narrow screen" {
+  var coach = Driver(plan_with([4, 4, 4, 4]), size: (40, 24))
+  words = coach.press("sssslllllsss" + mark(1, "0")).words().list().join(" ")
+  expect words.contains("Couldn't mend shifts 1, 2, 3, 4, 5, 6, 7, 8, 9, 10, 11: no fallback.")
+}
+
+test "an impossible absence is refused, and the form stays open" {
+  (from, back, message) = each(
+    ("32:00", "", "has to start before the game ends"),
+    ("10:00", "10:00", "has to be after the absence starts"),
+    ("10:00", "32:01", "past the game's end"),
+    ("soon", "", "Type minutes"),
+    ("10:00", "soon", "Type minutes"),
+    ("4294967295", "", "has to start before the game ends"),
+  )
+  var coach = Driver(example())
+  screen = coach.press(mark(1, from, back))
+  expect screen.contains(message) and screen.contains("Out from") and coach.state.plan == example()
+  _ = coach.press(escape + mark(1, "31:59", "32:00"))
+  expect out_lines(coach.state) == ["Out: #3 Amara from 31:59, back at 32:00"]
+}

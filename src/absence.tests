@@ -100,3 +100,37 @@ test "an impossible absence is refused, and the form stays open" {
   _ = coach.press(escape + mark(1, "31:59", "32:00"))
   expect out_lines(coach.state) == ["Out: #3 Amara from 31:59, back at 32:00"]
 }
+
+test "a shift that's timed into an absence can't be approved until that's submitted again" {
+  var coach = Driver(example())
+  expect coach.press(mark(5, "0:00", "4:00") + "t3:30\r")
+    .contains("Shift 2 has #4 Eli on court while out, so it isn't approved.")
+  screen = coach.press("la")
+  expect shows(screen, "Shift 2 3:30-8:00 8.0 of 8.0 PLAYER OUT")
+  expect names(coach.state, 2) == "Eli Farah Gus Hana"
+  expect screen.contains("#4 Eli is out for this shift.")
+  expect shows(screen, "Lose #15 Farah -> on #3 Amara, #9 Carmen; also off #4 Eli (8.0)")
+
+  expect shows(coach.press("o\r\r"), "Shift 2 3:30-4:00 7.0 of 8.0 DRAFT")
+  expect shows(coach.press("l"), "Shift 3 4:00-8:00 8.0 of 8.0 DRAFT")
+  expect names(coach.state, 2) == "Carmen Farah Gus Hana"
+  expect names(coach.state, 3) == "Eli Farah Gus Hana"
+}
+
+test "each way to move a shift into an absence says so, and a change elsewhere doesn't" {
+  (keys, shift) = each(("-", 2), ("x", 1), ("t1\r", 2))
+  var coach = Driver(example())
+  expect coach.press(mark(5, "0:00", "5:00") + keys).contains("Shift {shift} has #4 Eli on court")
+  expect not coach.press("lll+").contains("on court while out")
+
+  // It's a draft by now, and this retimes it again.
+  expect coach.press("G6\r").contains("Shift {shift} has #4 Eli on court")
+}
+
+test "a shorter game drops a late absence and a late return, and a longer one doesn't undo that" {
+  var coach = Driver(example())
+  expect coach.press(mark(2, "18:00", "26:00") + mark(7, "28:00") + "G20\r")
+    .contains("Dropped 2 shifts from the end. Dropped the absence of #21 Gus.")
+  _ = coach.press("G32\r")
+  expect out_lines(coach.state) == ["Out: #7 Ben from 18:00"]
+}

@@ -126,7 +126,38 @@ fn App.change_shift(edit self, make: fn(edit Plan, Size) fails Refusal | Mistake
   _ = @change((edit next) => make(edit next, at))
 }
 
-// The same, for a change that can put approved lineups over the limit.
+// The same, for a change that moves the shift's start or end, while absences stay where they are.
+fn App.change_times(edit self, make: fn(edit Plan, Size) fails Refusal | Mistake) {
+  before = copy @plan
+  @change_shift(make)
+  @add_warnings(on_court_while_out(before, @plan))
+}
+
+// Returns a sentence for each shift whose time has changed, and that holds someone who's out.
+fn on_court_while_out(before: Plan, after: Plan) -> List<Text> {
+  unmoved = Set.of(spans(before))
+  var sentences = List<Text>()
+  for at, span in spans(after) {
+    if unmoved.has(span) or not after.holds_absent(at) { continue }
+    names = wording.labels(after.out_among(at, after.shifts[at].lineup))
+    sentences.push("Shift {at + 1} has {names} on court while out, so it isn't approved.")
+  }
+
+  sentences
+}
+
+// When each shift starts and ends.
+fn spans(plan: Plan) -> List<(Int, Int)> {
+  var found = List<(Int, Int)>(), start = 0
+  for shift in plan.shifts {
+    found.push((start, start + shift.seconds))
+    start += shift.seconds
+  }
+
+  found
+}
+
+// The same as `change`, for one that can put approved lineups over the limit.
 fn App.change_points(edit self, make: fn(edit Plan) fails Refusal | Mistake) {
   before = copy @plan.shifts
   if not @change(make) { return }
@@ -148,6 +179,13 @@ fn shift_numbers(shifts: [Size]) -> Text {
 }
 
 fn App.warn(edit self, text: Str) { @notice = Notice { text, is_problem: true } }
+
+// These go after anything that the notice already says.
+fn App.add_warnings(edit self, sentences: [Text]) {
+  if sentences.is_empty() { return }
+  so_far = @notice.map(notice => "{notice.text} ") else ""
+  @notice = Notice { text: so_far + sentences.join(" "), is_problem: true, wraps: true }
+}
 
 fn App.refuse(edit self, refusal: Refusal) {
   @notice = Notice { text: explain(refusal), is_problem: true, wraps: refusal is :players_out(_) }
@@ -247,7 +285,7 @@ pub fn App.submit(edit self) {
     :limit(typed) => @change_points((edit next) => next.set_limit(forms.read_points(typed)))
     :game_length(typed) => @set_game_length(typed)
     :shift_length(typed) =>
-      @change_shift((edit next, at) => next.resize_shift(at, forms.read_seconds(typed)))
+      @change_times((edit next, at) => next.resize_shift(at, forms.read_seconds(typed)))
     :absence(form) => @submit_absence(form)
     :help => @dialog = none
     :offers(offers) => if offers.lineups.get(offers.selected) is some(four) { @set_lineup(four) }
@@ -361,7 +399,7 @@ pub fn App.remove_shift(edit self) {
     @plan == old @plan
   }
 
-  @change_shift((edit next, at) => next.remove_shift(at))
+  @change_times((edit next, at) => next.remove_shift(at))
 }
 
 pub fn App.lengthen_shift(edit self, seconds: Int) {
@@ -373,16 +411,22 @@ pub fn App.lengthen_shift(edit self, seconds: Int) {
     @plan == old @plan
   }
 
-  @change_shift((edit next, at) => next.resize_shift(at, next.shifts[at].seconds + seconds))
+  @change_times((edit next, at) => next.resize_shift(at, next.shifts[at].seconds + seconds))
 }
 
 fn App.set_game_length(edit self, typed: Str) {
-  before = @plan.shifts.size
+  before = copy @plan
   _ = @change((edit next) => next.set_game_minutes(forms.read_game_minutes(typed)))
-  dropped = before - @plan.shifts.size
+  dropped = before.shifts.size - @plan.shifts.size
   if dropped > 0 {
     @warn("Dropped {dropped.with_noun("shift", "shifts")} from the end.")
   }
+
+  too_late = before.absences.filter(away => @plan.absence_of(away.player) is none)
+  @add_warnings(
+    too_late.map(away => "Dropped the absence of {before.players[away.player].label()}.")
+  )
+  @add_warnings(on_court_while_out(before, @plan))
 }
 
 // Returns who goes off and who comes on if this player is swapped with the held one. That takes one

@@ -144,16 +144,19 @@ pub fn Plan.holds_absent(self, at: Size) -> Bool {
   @shifts[at].lineup.any(player => out[player])
 }
 
-fn Plan.refuse_any_out(self, at: Size, players: [Size]) {
-  require at < @shifts.size, players.all(player => player < @players.size)
+// Those of these players who are out for the shift.
+pub fn Plan.out_among(self, at: Size, players: [Size]) -> List<Player> {
+  require at < @shifts.size
 
-  claim fails == players.any(player => is_out(self, at, player))
+  claim result.is_empty() == not players.any(player => is_out(self, at, player))
 
   out = @who_is_out(at)
-  named = players.filter(player => out[player])
-  if not named.is_empty() {
-    fail Refusal.players_out(named.map(player => @players[player]))
-  }
+  players.filter(player => out[player]).map(player => @players[player])
+}
+
+fn Plan.refuse_any_out(self, at: Size, players: [Size]) {
+  named = @out_among(at, players)
+  if not named.is_empty() { fail Refusal.players_out(named) }
 }
 
 // The fourth player completes a lineup, which is then drafted for all four quarters.

@@ -64,9 +64,10 @@ pub spec fn is_shift_heading(line: [u8], plan: Plan, at: Int) -> Bool {
   line == "Shift " + signed_decimal(at + 1) + "  " + span + "  " + share + "  " + verdict
 }
 
+pub fn labels(players: [Player]) -> Text { players.map(player => player.label()).join(", ") }
+
 pub fn out_for_shift(players: [Player]) -> Text {
-  verb = if players.size == 1 { "is" } else { "are" }
-  "{players.map(player => player.label()).join(", ")} {verb} out for this shift."
+  "{labels(players)} {if players.size == 1 { "is" } else { "are" }} out for this shift."
 }
 
 pub table OfferColumn | title: Str {

@@ -203,7 +203,7 @@ fn explain(refusal: Refusal) -> Text {
     :players_out(players) => wording.out_for_shift(players)
     :out_too_late => "An absence has to start before the game ends."
     :back_too_soon => "The return has to be after the absence starts."
-    :back_too_late => "That return is past the game's end. Leave it empty for the rest of the game."
+    :back_too_late => "The return can't be past the game's end."
   }
 }
 

@@ -14,6 +14,11 @@ pub spec fn Absence.meets(self, start: Int, end: Int) -> Bool {
   max(start, @from_second) < min(end, @back_at_second else end)
 }
 
+// All of those seconds are.
+pub spec fn Absence.covers(self, start: Int, end: Int) -> Bool {
+  @from_second <= start and end <= (@back_at_second else end)
+}
+
 pub fn Absence.overlaps(self, start: Int, end: Int) -> Bool {
   claim if start < end and @is_possible(999 * 60) { result == @meets(start, end) }
 

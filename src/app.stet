@@ -1,11 +1,12 @@
 // The state of the interface, and what the coach can do to it. Nothing here draws or uses a port.
+import ./absence { Absence }
 import ./clock
 import ./forms { AbsenceForm, Mistake, PlayerForm }
 import ./lineup { Lineup, is_legal, plays, swapped }
-import ./mending { Report }
+import ./mending { Report, is_marked_out }
 import ./plan {
-  Plan, Refusal, brings_on_absent, can_field, can_resize, is_approval_set, is_lineup_set, is_out,
-  is_removed, is_resized, is_split,
+  Plan, Refusal, brings_on_absent, can_field, can_resize, is_absence_set, is_approval_set,
+  is_lineup_set, is_out, is_removed, is_resized, is_split,
 }
 import ./player { Player }
 import ./points
@@ -265,8 +266,13 @@ pub fn App.submit(edit self) {
     }
   }
 
-  // Whatever is typed or chosen, it approves no lineup on the coach's behalf.
-  claim every at, shift in @plan.shifts {
+  claim if old @dialog is some(:absence(form)) {
+    is_absence_submitted(old @plan, @plan, old @player, form)
+  }
+
+  // Whatever is typed or chosen, it approves no lineup on the coach's behalf. An absence can split
+  // shifts, so the claim above says that of it by their times.
+  claim old @dialog is some(:absence(_)) or every at, shift in @plan.shifts {
     if shift.is_approved {
       (old @plan.shifts).get(at) is some(before)
         and before.is_approved
@@ -289,6 +295,24 @@ pub fn App.submit(edit self) {
     :absence(form) => @submit_absence(form)
     :help => @dialog = none
     :offers(offers) => if offers.lineups.get(offers.selected) is some(four) { @set_lineup(four) }
+  }
+}
+
+// An empty start clears the player's absence, a possible one is set, and anything else is refused.
+spec fn is_absence_submitted(before: Plan, after: Plan, player: Size, form: AbsenceForm) -> Bool {
+  if form.from.is_blank() {
+    return is_absence_set(before, after, player, none) and after.shifts == before.shifts
+  }
+
+  from_second = clock.parse(form.from) else return after == before
+  back_at_second: Int? = if form.back.is_blank() { none } else { clock.parse(form.back) }
+  if back_at_second is none and not form.back.is_blank() { return after == before }
+
+  away = Absence { player, from_second, back_at_second }
+  if away.is_possible(60 * before.game_minutes) {
+    is_marked_out(before, after, away)
+  } else {
+    after == before
   }
 }
 

@@ -57,13 +57,6 @@ pub fn AbsenceForm.of(away: Absence) -> AbsenceForm {
   }
 }
 
-pub spec fn AbsenceForm.describes(self, away: Absence) -> Bool {
-  not @from.is_blank() and clock.parse(@from) == away.from_second and match away.back_at_second {
-    some(second) => not @back.is_blank() and clock.parse(@back) == second
-    none => @back.is_blank()
-  }
-}
-
 // Returns none if the start was emptied, whatever the return is.
 pub fn AbsenceForm.read(self, player: Size) -> Absence? {
   if @from.is_blank() { return none }

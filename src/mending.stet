@@ -2,7 +2,9 @@
 import ./absence { Absence }
 import ./fallback
 import ./lineup { plays }
-import ./plan { Plan }
+import ./plan {
+  Plan, has_same_setup, has_same_starts, is_absence_set, is_changed_only_during, is_out,
+}
 
 // How many shifts took a fallback, and which had none.
 pub data Report { mended: Size = 0, unmended: List<Size> = [] }
@@ -12,9 +14,28 @@ pub data Report { mended: Size = 0, unmended: List<Size> = [] }
 pub fn mark_out(edit plan: Plan, away: Absence) -> Report {
   require away.player < plan.players.size, away.from_second >= 0
 
+  claim succeeds == away.is_possible(60 * plan.game_minutes)
+  claim if succeeds { is_marked_out(old plan, plan, away) } else { plan == old plan }
+
+  // The report names just the shifts that still hold them while they're out.
+  claim if succeeds {
+    every at, shift in plan.shifts {
+      result.unmended.has(at) == (shift.lineup.has(away.player) and is_out(plan, at, away.player))
+    }
+  }
+
   plan.set_absence(away)
+  spec split = plan
   var report = Report {}
   for at in 0..plan.shifts.size {
+    invariant is_mended_before(split, plan, away.player, at)
+    invariant every earlier in report.unmended { earlier < at }
+    invariant every earlier in 0..at {
+      is_left = plan.shifts[earlier].lineup.has(away.player) and is_out(split, earlier, away.player)
+      report.unmended.has(earlier) == is_left
+        and if is_left { fallback.is_impossible(split, earlier, away.player) }
+    }
+
     if not (plays(plan.shifts[at].lineup, away.player) and plan.who_is_out(at)[away.player]) {
       continue
     }
@@ -28,4 +49,30 @@ pub fn mark_out(edit plan: Plan, away: Absence) -> Report {
   }
 
   report
+}
+
+// The player has this absence, and nothing outside it has changed. They're only left on court in it
+// where there's no fallback.
+pub spec fn is_marked_out(before: Plan, after: Plan, away: Absence) -> Bool {
+  is_absence_set(before, after, away.player, away)
+    and is_changed_only_during(before.shifts, after.shifts, away)
+    and every at, shift in after.shifts {
+      if shift.lineup.has(away.player) and is_out(after, at, away.player) {
+        fallback.is_impossible(after, at, away.player)
+      }
+    }
+}
+
+// The plans only differ in the lineups of drafts before `end` that held the player while out.
+spec fn is_mended_before(split: Plan, plan: Plan, player: Size, end: Int) -> Bool {
+  has_same_setup(plan, split)
+    and plan.shifts.size == split.shifts.size
+    and has_same_starts(plan.shifts, split.shifts)
+    and every at, shift in split.shifts {
+      if at < end and shift.lineup.has(player) and is_out(split, at, player) {
+        not plan.shifts[at].is_approved
+      } else {
+        plan.shifts[at] == shift
+      }
+    }
 }

@@ -89,7 +89,7 @@ pub fn Plan.half_points(self, four: Lineup) -> Int { lineup.half_points(four, @p
 pub fn Plan.fits(self, four: Lineup) -> Bool { fits(four, @players, @limit_half_points) }
 
 // The squad, its absences, the limit and the game's length are the same in both plans.
-spec fn has_same_setup(plan: Plan, other: Plan) -> Bool {
+pub spec fn has_same_setup(plan: Plan, other: Plan) -> Bool {
   plan.players == other.players
     and plan.absences == other.absences
     and plan.limit_half_points == other.limit_half_points
@@ -107,6 +107,10 @@ pub fn Plan.start(self, at: Size) -> Int {
 
 pub spec fn start_of(shifts: [Shift], at: Int) -> Int {
   if 0 <= at <= shifts.size { shifts[..at].sum(shift => shift.seconds) } else { 0 }
+}
+
+pub spec fn has_same_starts(shifts: [Shift], others: [Shift]) -> Bool {
+  every at in 0..=shifts.size { start_of(shifts, at) == start_of(others, at) }
 }
 
 pub fn Plan.absence_of(self, player: Size) -> Absence? {
@@ -495,6 +499,7 @@ pub fn Plan.set_absence(edit self, away: Absence) {
 
   claim succeeds == away.is_possible(60 * @game_minutes)
   claim if succeeds { is_absence_set(old self, self, away.player, away) } else { self == old self }
+  claim if succeeds { is_changed_only_during(old @shifts, @shifts, away) }
 
   if away.from_second >= 60 * @game_minutes { fail Refusal.out_too_late }
   if away.back_at_second is some(back) {
@@ -529,10 +534,53 @@ pub spec fn is_absence_set(before: Plan, after: Plan, player: Size, away: Absenc
     }
 }
 
+// Each new shift lies within an old one, and has its lineup and its approval. The only exception is
+// a draft that lies wholly in the absence, at a time when the player was going to be on court.
+pub spec fn is_changed_only_during(before: [Shift], after: [Shift], away: Absence) -> Bool {
+  every at, part in after {
+    any from, whole in before {
+      (start, end) = (start_of(after, at), start_of(after, at + 1))
+      is_within(after, at, before, from)
+        and if whole.lineup.has(away.player) and away.meets(start, end) {
+          away.covers(start, end) and not part.is_approved
+        } else {
+          is_retimed(whole, part, part.seconds)
+        }
+    }
+  }
+}
+
+spec fn is_within(parts: [Shift], at: Int, shifts: [Shift], from: Int) -> Bool {
+  start_of(shifts, from) <= start_of(parts, at)
+    and start_of(parts, at + 1) <= start_of(shifts, from + 1)
+}
+
+// Each part lies within one of the shifts, and has its lineup and its approval.
+spec fn is_divided(shifts: [Shift], parts: [Shift]) -> Bool {
+  every at, part in parts {
+    any from, whole in shifts {
+      is_within(parts, at, shifts, from) and is_retimed(whole, part, part.seconds)
+    }
+  }
+}
+
+// No shift that has the player on court has this time inside it.
+spec fn is_edge(shifts: [Shift], player: Size, second: Int) -> Bool {
+  every at, shift in shifts {
+    not (shift.lineup.has(player) and start_of(shifts, at) < second < start_of(shifts, at + 1))
+  }
+}
+
 // If the player is on court in a shift that has this time inside it, that shift becomes two.
 fn split_at(shifts: [Shift], player: Size, second: Int) -> List<Shift> {
+  claim result.sum(shift => shift.seconds) == shifts.sum(shift => shift.seconds)
+  claim is_divided(shifts, result) and is_edge(result, player, second)
+
   var parts = List<Shift>(), start = 0
-  for shift in shifts {
+  for at, shift in shifts {
+    invariant start == start_of(shifts, at) and start == start_of(parts, parts.size)
+    invariant is_divided(shifts, parts) and is_edge(parts, player, second)
+
     end = start + shift.seconds
     if plays(shift.lineup, player) and start < second < end {
       parts.push(Shift { ..shift, seconds: second - start })
@@ -549,8 +597,16 @@ fn split_at(shifts: [Shift], player: Size, second: Int) -> List<Shift> {
 
 // Withdraws the approval of each shift that holds someone who's out.
 fn absences_checked(shifts: [Shift], absences: [Absence]) -> List<Shift> {
+  proved require every away in absences { away.is_possible(999 * 60) }
+
+  claim result.size == shifts.size and has_same_starts(result, shifts)
+  claim every at, shift in shifts {
+    is_approved = shift.is_approved and is_available(shift.lineup, absences, shifts, at)
+    result[at] == Shift { ..shift, is_approved }
+  }
+
   var checked = List<Shift>(), start = 0
-  for shift in shifts {
+  for at, shift in shifts {
     end = start + shift.seconds
     holds_absent =
       absences.any(away => plays(shift.lineup, away.player) and away.overlaps(start, end))

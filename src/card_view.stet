@@ -28,6 +28,8 @@ pub fn show(plan: Plan) {
 
 // Breaks a line at its spaces, and indents every row but the first.
 fn wrapped(line: Str, players: [Player], columns: Size) -> List<Text> {
+  if unicode.display_width(line) <= columns { return [line] }
+
   indent = " ".repeat(min(indent_width, columns / 2))
   var rows = List<Text>(), row = "", rest = line
   while not rest.is_empty() {

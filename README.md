@@ -1,5 +1,5 @@
 # Four on Court
-A wheelchair rugby rotation board for the terminal. You plan a game as a series of shifts. It keeps each approved lineup within the classification limit, offers paired substitutions when one swap won't fit, tracks minutes, rest and time together, and writes a bench card with a fallback for losing any one player.
+A wheelchair rugby rotation board for the terminal. You plan a game as a series of shifts. It keeps each approved lineup within the classification limit, offers paired substitutions when one swap won't fit, tracks minutes, rest and time together, and writes a bench card with a fallback for losing any one player. When you do lose one, it mends the rest of the plan.
 
 ```text
 Four on Court  1 Board   2 Squad   3 Bench card            Limit 8.0  Game 32:00
@@ -41,6 +41,7 @@ To start with your own squad, name a file that doesn't exist yet. Every change i
 | Board | Space | Pick a player up, and then swap them with one on the other side. If that's over the limit, it offers the pairs that fit, or `d` makes the swap as a draft |
 | | Enter | List the single and paired substitutions that move this player |
 | | `a` | Approve this shift, or withdraw that |
+| | `o` | Mark this player out, or change or clear their absence |
 | | `c`, `v` | Copy this lineup, paste it |
 | | `s`, `x` | Split this shift, remove it |
 | | `t`, `+`, `-` | Type its length, or change it by 30 seconds |
@@ -48,20 +49,37 @@ To start with your own squad, name a file that doesn't exist yet. Every change i
 
 While a dialog is open, only its own keys work, and Esc closes it.
 
+### When a player is out
+Press `o` on their row, and type "Out from" and "Back at" in game time, with Enter after each. Leave "Back at" empty for the rest of the game, or empty "Out from" (Ctrl-U) to clear the absence. Each shift that has them on court in that time takes its fallback, and is a draft for you to approve. One `u` takes it all back.
+
+| On the board | Means |
+|-|-|
+| `out` in a player's row | They're out for this shift |
+| `■OUT■` in a player's row | They're out, but still on court |
+| `OUT!` under a shift | It holds someone who's out, so it can't be approved |
+| `OVER!` under a shift | It's over the limit as well |
+
 ## What's proved
 Each proof is about a call that returns. None says that the program can't panic.
 
 **The plan**
-- No approved lineup is over the limit, counted in half points, and any lineup within it can be approved. Changing the limit or a class withdraws just the approvals that it puts over.
+- No approved lineup is over the limit, counted in half points, and any lineup within it can be approved unless it holds someone who's out. Changing the limit or a class withdraws just the approvals that it puts over.
 - Every player in a shift is in the squad, and no two share a shirt.
-- Setting a lineup, and giving or withdrawing an approval, change that shift and nothing else. A lineup that has changed is a draft.
-- Splitting, timing or removing a shift moves time only as NOTES.md says, and keeps the lineup and approval of every shift that's left. Each is refused just when it would leave no shift, or one with no time, or when there's no other shift to trade time with. A refused change leaves the plan as it was.
+- Setting a lineup, and giving or withdrawing an approval, change that shift and nothing else. A lineup that has changed is a draft. Setting one is refused just when it brings on someone who's out.
+- Splitting, timing or removing a shift moves time only as NOTES.md says, and keeps the lineup of every shift that's left. A shift only loses its approval if it now holds someone who's out. Each is refused just when it would leave no shift, or one with no time, or when there's no other shift to trade time with. A refused change leaves the plan as it was.
 - A new game length keeps just the shifts that start before it ends, and retimes only the last of them.
 
+**Absences**
+- No approved lineup holds a player who's out for that shift, whatever is changed later. Nor does an offer or a fallback.
+- A player has one absence at most. One is taken just when it starts in the game, and any return is after that and no later than the game's end. Clearing one changes no shift.
+- Marking a player out changes no lineup or approval outside their absence, or in a shift where they weren't on court, and approves nothing. Afterwards they're only on court while out in drafts that have no fallback.
+- A new game length keeps just the absences that start in time, and turns a return past its end into the rest of the game. Removing a player removes just their absence.
+- That each mended shift takes the very fallback that NOTES.md says, that one with none keeps its four, and that no other shift is split, are only tested. So are the counts and names in the messages, and the marks on the board.
+
 **The board's actions**
-- A swap, a chosen offer, a paste, an approval, a split, a removal and a step of time act on the cursor's shift. A swap is made if it fits, and otherwise opens the offers for that move. Submitting a dialog never approves a lineup.
-- Each of those that changes the plan is the next thing that undo takes back, as is a change to the squad, the limit or a length.
-- Submitting a dialog sets the limit, the game's length or the shift's length to the value that was read from it, and no other dialog changes the limit or the game's length. A player's form changes just that player, to what was read from it, and a valid one is only refused for a shirt that's taken.
+- A swap, a chosen offer, a paste, an approval, a split, a removal and a step of time act on the cursor's shift. A swap or a paste that brings on someone who's out changes nothing. Any other swap is made if it fits, and otherwise opens the offers for that move. Submitting a dialog never approves a lineup.
+- Each of those that changes the plan is the next thing that undo takes back, as is a change to the squad, an absence, the limit or a length.
+- Submitting a dialog sets the limit, the game's length or the shift's length to the value that was read from it, and no other dialog changes the limit or the game's length. A player's form changes just that player, to what was read from it, and a valid one is only refused for a shirt that's taken. The absence form sets or clears the absence of the cursor's player, as it was read, or else changes nothing.
 - These proofs start at the action. Which key runs which action, and reading the points and times that you type, are only tested.
 
 **Minutes, rest and time together**
@@ -70,15 +88,15 @@ Each proof is about a call that returns. None says that the program can't panic.
 - These proofs stop at the number. Where it's drawn on a screen is only tested.
 
 **Offers and fallbacks**
-- The substitutions found for a move are all those that make it by changing one or two players within the limit, and no others. Singles come first, and then the most points.
+- The substitutions found for a move are all those that make it by changing one or two players within the limit and hold nobody who's out, and no others. Singles come first, and then the most points.
 - The text of an offer's Off and On cells gives the shirts of just the players who move, and its Points cell gives the new total. Which offer a row shows, the names beside the shirts, and fitting the cells on the screen, are only tested.
-- A fallback is within the limit and leaves out the lost player, and no such lineup changes fewer players. Ties go by points, then minutes, then the order of the squad. None is found only when none exists.
+- A fallback is within the limit and leaves out the lost player and anyone who's out, and no such lineup changes fewer players. Ties go by points, then minutes, then the order of the squad. None is found only when none exists.
 
 **The bench card**
 - `--card` prints every shift of the plan that it read, once and in order, with the right times, total and verdict.
 - A shift's Court line names its four. Its Off and On lines are there just when the lineup changes, and name just the changes that get there from the shift before.
 - Each of the four has a Lose line, which begins with their shirt. It ends with the changes that make their fallback and its total, or with NO FALLBACK just when none exists. The lines under the board are made by the same code. That they're for the cursor's shift is only tested, as is the card's own screen.
-- The lost player's name, the card's first two lines and its table of minutes are only tested.
+- The lost player's name, the card's first two lines, its list of absences and its table of minutes are only tested.
 
 **Saving**
 - Opening a file gives the plan that was read from it, or a new one if it's missing. It never succeeds on a file that isn't a plan.
@@ -86,9 +104,9 @@ Each proof is about a call that returns. None says that the program can't panic.
 
 ## What's checked as it runs
 - That a lineup's four all differ is checked whenever one is made.
-- A plan that's read from a file is refused if an approved lineup is over the limit, a shift has an unknown player, two players share a shirt, or the shifts don't add up to the game.
+- A plan that's read from a file is refused if an approved lineup is over the limit, a shift has an unknown player, two players share a shirt, the shifts don't add up to the game, an absence is impossible, or an approved lineup holds someone who's out.
 
 ## What's only tested
 Besides the parts named above: that no offer is listed twice, the messages, that a saved plan reads back the same, and that every change is saved.
 
-On generated plans, the tests compare offers and fallbacks with a plain model, time each player second by second, follow the card and the offers as a coach would, and press random keys. They also check the printed card for squads of up to 100, and save with a failing disk, through crashes and power losses, and with two copies running.
+On generated plans, the tests compare offers, fallbacks and mending with a plain model, time each player second by second, follow the card and the offers as a coach would, and press random keys. They also check the printed card for squads of up to 100, and save with a failing disk, through crashes and power losses, and with two copies running.

@@ -1,7 +1,7 @@
 # Notes
 
 ## Open questions
-None.
+- What should happen when `<` or `>` moves an approved shift into the absence of one of its four? The ticket says that a shift takes its approval with it, and rule 9 says that this one can't be approved. For now the move is made, and that shift loses its approval, as it does when it's timed into an absence. The move could be refused instead.
 
 ## Rules that always hold
 1. No lineup that I've approved is over the limit, counted exactly in half points, even after I change the limit or a player's class.
@@ -14,6 +14,8 @@ None.
 8. My saved plan is never lost or overwritten by mistake.
 9. Nobody is in an approved lineup, an offered lineup or a fallback for a shift that they're out for, whatever I change later.
 10. Marking a player out changes no lineup or approval outside their absence, and approves nothing.
+11. Moving a shift changes nobody's minutes, and no two players' time together.
+12. When a shift is moved, every shift but it and the neighbor that it trades with keeps its times, its four and its approval.
 
 ## Other rules
 - The limit is the one total that I enter, whoever is on court. For a player with an allowance I enter their class less that allowance, which is why a class may be 0.
@@ -40,6 +42,13 @@ None.
 - A file that isn't a valid plan is left alone, and so is one that someone else has changed since it was opened. While the plan can't be saved, the screen says so and it's tried again every 2 seconds, even if the change is undone. If it still can't be at the end, the plan is printed and the exit code is 1.
 - There's no second file: a plan that can't be saved is only printed, and a file that was deleted while the board was open isn't made again.
 - The file is only looked at when there's a change to save. Quitting doesn't recheck it.
+
+### Moving a shift
+- A shift trades places with the one before or after it. Each takes its four, its length and its approval with it, and together they fill the same part of the game. Shifts are never joined.
+- The cursor follows the shift and stays on its player. A held player is put down, and a copied lineup stays copied. A message gives the shift's new times.
+- Moving the first shift earlier, or the last one later, changes nothing, not even who's held. A message says why.
+- One undo takes a move back, with the cursor on the shift's old place. Trading two shifts that are alike in every way moves the cursor, but leaves nothing to undo.
+- Absences don't move with a shift. If either of the two now holds someone who's out, it keeps its four and loses its approval, and the message names it. Undo brings that approval back, but moving the shift back doesn't.
 
 ### Absences
 - A player has one absence at most. It starts before the game ends. Its return, if it has one, is after its start and no later than the game's end. With none, it lasts for the rest of the game.

@@ -205,6 +205,8 @@ fn explain(refusal: Refusal) -> Text {
     :out_too_late => "An absence has to start before the game ends."
     :back_too_soon => "The return has to be after the absence starts."
     :back_too_late => "The return can't be past the game's end."
+    :already_first => "This is the first shift, so it can't move earlier."
+    :already_last => "This is the last shift, so it can't move later."
   }
 }
 

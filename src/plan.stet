@@ -56,6 +56,8 @@ pub type Refusal =
   | out_too_late
   | back_too_soon
   | back_too_late
+  | already_first
+  | already_last
 
 spec fn shirts_differ(players: [Player]) -> Bool {
   every i in 0..players.size {
@@ -411,6 +413,23 @@ pub spec fn is_resized(before: Plan, after: Plan, at: Size, seconds: Int) -> Boo
         after.shifts[i] == shift
       }
     }
+}
+
+pub table Direction | step: Int {
+  earlier           | -1
+  later             | 1
+}
+
+// The shift trades places with its neighbor. Absences stay at their times, so either of the two can
+// lose its approval.
+pub fn Plan.move_shift(edit self, at: Size, direction: Direction) {
+  require at < @shifts.size
+
+  to = at + direction.step
+  if to < 0 { fail Refusal.already_first }
+  if to == @shifts.size { fail Refusal.already_last }
+  @shifts.swap(at, to)
+  @shifts = absences_checked(@shifts, @absences)
 }
 
 // Drops any shifts that would start after the game has ended, and has the last one end with it.

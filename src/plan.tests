@@ -1,4 +1,5 @@
-import ./samples { club, plan_with }
+import ./model
+import ./samples { Injuries, Sample, club, plan_with }
 
 fn Plan.approvals(self) -> List<Bool> { @shifts.map(shift => shift.is_approved) }
 
@@ -174,4 +175,54 @@ test "an absence stays with its player when the squad is edited" {
   plan.remove_player(5)
   expect plan.absences.map(away => (plan.players[away.player].name, away.from_second))
     == [("Ed", 4), ("Gus", 6)]
+}
+
+test "a shift trades places with its neighbor, and each takes its four, length and approval" {
+  var plan = club()
+  plan.set_lineup(1, [1, 2, 3, 4])
+  plan.resize_shift(1, 60)
+  plan.approve(1)
+  [a, b, c, d] = copy plan.shifts else panic("there aren't four quarters")
+  if each(true, false) { plan.move_shift(1, :later) } else { plan.move_shift(2, :earlier) }
+  expect plan.shifts == [a, c, b, d]
+}
+
+test "a shift can't be moved past either end of the game" {
+  var plan = club()
+  plan.set_game_minutes(each(32, 1))
+  before = copy plan
+  expect plan.move_shift(0, :earlier) fails :already_first
+  expect plan.move_shift(plan.shifts.size - 1, :later) fails :already_last
+  expect plan == before
+}
+
+test "a move trades two stretches of the game, and only an absence withdraws an approval" (
+  sample: Sample,
+  injuries: Injuries,
+  drafts: u16,
+) {
+  var before = sample.plan_after(injuries)
+  for at in 0..before.shifts.size {
+    // Some can't be approved.
+    if (drafts >> at) & 1 == 0 {
+      before.approve(at) catch _ {}
+    }
+  }
+
+  courts = model.timeline(before)
+  for at in 1..before.shifts.size {
+    var after = copy before
+    after.move_shift(at, :earlier)
+    (start, middle, end) = (before.start(at - 1), before.start(at), before.start(at + 1))
+    expect model.timeline(after)
+      == courts[..start] + courts[middle..end] + courts[start..middle] + courts[end..]
+    expect after.shifts[..at - 1] == before.shifts[..at - 1]
+    expect after.shifts[at + 1..] == before.shifts[at + 1..] and after.absences == before.absences
+    for (from, to) in [(at, at - 1), (at - 1, at)] {
+      shift = before.shifts[from]
+      is_approved =
+        shift.is_approved and not shift.lineup.any(player => model.is_out(after, to, player))
+      expect after.shifts[to] == Shift { ..shift, is_approved }
+    }
+  }
 }

@@ -5,8 +5,8 @@ import ./forms { AbsenceForm, Mistake, PlayerForm }
 import ./lineup { Lineup, is_legal, plays, swapped }
 import ./mending { Report, is_marked_out }
 import ./plan {
-  Plan, Refusal, brings_on_absent, can_field, can_resize, is_absence_set, is_approval_set,
-  is_lineup_set, is_out, is_removed, is_resized, is_split,
+  Direction, Plan, Refusal, brings_on_absent, can_field, can_resize, is_absence_set,
+  is_approval_set, is_lineup_set, is_out, is_removed, is_resized, is_split,
 }
 import ./player { Player }
 import ./points
@@ -438,6 +438,15 @@ pub fn App.lengthen_shift(edit self, seconds: Int) {
   }
 
   @change_times((edit next, at) => next.resize_shift(at, next.shifts[at].seconds + seconds))
+}
+
+// The cursor follows the shift, so that it can be moved again.
+pub fn App.move_shift(edit self, direction: Direction) {
+  from = @shift
+  if not @change((edit next) => next.move_shift(from, direction)) { return }
+
+  @shift = from + direction.step
+  @notice = Notice { text: "Moved to {wording.shift_times(@plan, @shift)}." }
 }
 
 fn App.set_game_length(edit self, typed: Str) {

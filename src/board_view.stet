@@ -56,6 +56,8 @@ fn handle_keys(edit state: App) {
   if ui.is_pressed(:char('t')) { state.dialog = :shift_length("") }
   if ui.is_pressed(:char('+')) or ui.is_pressed(:char('=')) { state.lengthen_shift(step_seconds) }
   if ui.is_pressed(:char('-')) { state.lengthen_shift(-step_seconds) }
+  if ui.is_pressed(:char('<')) { state.move_shift(:earlier) }
+  if ui.is_pressed(:char('>')) { state.move_shift(:later) }
 }
 
 fn shift_details(state: App) {

@@ -31,6 +31,7 @@ const help_text = """
             c  v     copy this lineup, paste it
             s  x     split this shift, remove it
             t  + -   type its length, or change it by 30 seconds
+            <  >     move this shift earlier, later
   Squad     n  x     new player, remove this one
             Enter    edit this player
 

@@ -64,6 +64,23 @@ test "an absence is saved, printed and cleared" with scenarios {
   })
 }
 
+test "a moved shift is saved, and the printed card follows the new order" with scenarios {
+  scenarios.run(main, autostart: false, () => {
+    write_file("plan.json", plan_file.encode(example()))
+    program = start()
+    press(program, ">", "Moved to 3:00-8:00.")
+    expect saved_plan().shifts[1] == example().shifts[0]
+    program.type_text("q")
+    expect program.wait_for_exit(1s) == 0
+    third_shift = """
+      Shift 3  8:00-13:00  8.0 of 8.0  approved
+        Off:    #9 Carmen, #12 Dev
+        On:     #21 Gus, #2 Hana
+      """
+    expect run_command("plan.json --card").stdout.contains(third_shift)
+  })
+}
+
 test "a change that's on the screen survives however the program ends" with scenarios {
   with_club_saved(() => {
     program = start()

@@ -16,6 +16,14 @@ test "? lists the keys" {
   expect not coach.press(each(escape, "?", "\r")).contains("split this shift")
 }
 
+test "the list of keys is whole on a standard terminal" {
+  var coach = Driver(club(), size: (80, 24))
+  screen = coach.press("?")
+  expect shows(screen, "Anywhere 1 2 3 board, squad, bench card")
+  expect shows(screen, "< > move this shift earlier, later")
+  expect shows(screen, "To print the card: four-on-court FILE --card") and not screen.contains("…")
+}
+
 test "the title bar drops the program's name before it cuts anything else" {
   (keys, setup, whole_width) =
     each(("", "Limit 8.0  Game 32:00", 71), ("L99.5\rG999\r", "Limit 99.5  Game 999:00", 73))
@@ -33,6 +41,7 @@ const inputs: List<Text> = [
   "a", "c", "v", "s", "x", "+", "-", "u", "u", "?", "\x1b", "\x1b[B", "\t", "t0:01\r", "t3\r",
   "L7\r", "L9.5\r", "G1\r", "G40\r", "2n20\rMo\r0.5\r", "2n21\r李娜\r3.5\r", "2\r\r\r\x153\r",
   "2jjjjjjjx", "o", "o\r\r", "o\r\r", "o\x150:04\r\x150:20\r", "o\x155\r\x1512\r", "o\x15\r\r",
+  "<", ">", ">",
 ]
 
 type Columns = Int where 1 <= it <= 120

@@ -33,13 +33,20 @@ pub fn status(plan: Plan, at: Size) -> Status {
   }
 }
 
+// Such as "8:00-16:00".
+pub fn shift_times(plan: Plan, at: Size) -> Text {
+  require at < plan.shifts.size
+
+  "{clock.text(plan.start(at))}-{clock.text(plan.start(at + 1))}"
+}
+
 // Such as "Shift 2  8:00-16:00  7.5 of 8.0  approved".
 pub fn shift_heading(plan: Plan, at: Size) -> Text {
   require at < plan.shifts.size
 
   claim is_shift_heading(result, plan, at)
 
-  span = "{clock.text(plan.start(at))}-{clock.text(plan.start(at + 1))}"
+  span = shift_times(plan, at)
   total = points.text(plan.half_points(plan.shifts[at].lineup))
   limit = points.text(plan.limit_half_points)
   "Shift {at + 1}  {span}  {total} of {limit}  {status(plan, at).label}"

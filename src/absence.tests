@@ -127,6 +127,36 @@ test "each way to move a shift into an absence says so, and a change elsewhere d
   expect coach.press("G6\r").contains("Shift {shift} has #4 Eli on court")
 }
 
+test "a shift that's moved into an absence loses its approval, whichever of the two has the cursor" {
+  (keys, times) = each((">", "3:00-8:00"), ("l<", "0:00-3:00"))
+  var coach = Driver(example())
+  _ = coach.press(mark(5, "0:00", "4:00"))
+  before = copy coach.state.plan
+  screen = coach.press(keys)
+  expect screen.words()
+    .list()
+    .join(" ")
+    .contains("Moved to {times}. Shift 1 has #4 Eli on court while out, so it isn't approved.")
+  expect shows(screen, "OUT! OK OK OK OK draft draft")
+  expect names(coach.state, 1) == "Eli Farah Gus Hana"
+  expect coach.state.plan.absences == before.absences
+
+  // Moving it back doesn't approve it, but undo does.
+  expect shows(coach.press(go(1, 1) + ">"), "OK draft OK OK OK draft draft")
+  _ = coach.press("uu")
+  expect coach.state.plan == before
+}
+
+test "a move names both shifts if both hold someone who's out, though no start has changed" {
+  var coach = Driver(example())
+  _ = coach.press(go(6, 1) + "a" + mark(1, "24:00", "28:00") + mark(5, "28:00") + go(7, 1) + "a")
+  words = coach.press("<").words().list().join(" ")
+  expect words.contains("Moved to 24:00-28:00. Shift 6 has #3 Amara on court while out")
+  expect words.contains("Shift 7 has #4 Eli on court while out, so it isn't approved.")
+  expect words.contains("OK OK OK OK OK OUT! OUT!")
+  expect not coach.press(go(1, 1) + ">").contains("on court while out")
+}
+
 test "a shorter game drops a late absence and a late return, and a longer one doesn't undo that" {
   var coach = Driver(example())
   expect coach.press(mark(2, "18:00", "26:00") + mark(7, "28:00") + "G20\r")

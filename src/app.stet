@@ -139,12 +139,16 @@ fn on_court_while_out(before: Plan, after: Plan) -> List<Text> {
   unmoved = Set.of(spans(before))
   var sentences = List<Text>()
   for at, span in spans(after) {
-    if unmoved.has(span) or not after.holds_absent(at) { continue }
-    names = wording.labels(after.out_among(at, after.shifts[at].lineup))
-    sentences.push("Shift {at + 1} has {names} on court while out, so it isn't approved.")
+    if not unmoved.has(span) and out_warning(after, at) is some(warning) { sentences.push(warning) }
   }
 
   sentences
+}
+
+fn out_warning(plan: Plan, at: Size) -> Text? {
+  if not plan.holds_absent(at) { return none }
+  names = wording.labels(plan.out_among(at, plan.shifts[at].lineup))
+  "Shift {at + 1} has {names} on court while out, so it isn't approved."
 }
 
 // When each shift starts and ends.
@@ -447,6 +451,10 @@ pub fn App.move_shift(edit self, direction: Direction) {
 
   @shift = from + direction.step
   @notice = Notice { text: "Moved to {wording.shift_times(@plan, @shift)}." }
+
+  // Two shifts of one length leave every span as it was, so `change_times` would miss them.
+  traded = [min(from, @shift), max(from, @shift)]
+  @add_warnings(traded.filter_map(at => out_warning(@plan, at)))
 }
 
 fn App.set_game_length(edit self, typed: Str) {

@@ -5,13 +5,14 @@ import ./forms { AbsenceForm, Mistake, PlayerForm }
 import ./lineup { Lineup, is_legal, plays, swapped }
 import ./mending { Report, is_marked_out }
 import ./plan {
-  Direction, Plan, Refusal, brings_on_absent, can_field, can_resize, is_absence_set,
-  is_approval_set, is_lineup_set, is_out, is_removed, is_resized, is_split,
+  Direction, Plan, Refusal, brings_on_absent, can_field, can_move, can_resize, is_absence_set,
+  is_approval_set, is_lineup_set, is_out, is_removed, is_resized, is_split, is_traded, place_after,
 }
 import ./player { Player }
 import ./points
 import ./substitutions { Move, is_offerable }
 import ./wording
+import ./workload { has_same_workload }
 
 pub table Screen | key: Char | title: Str {
   board          | '1'       | "Board"
@@ -446,10 +447,24 @@ pub fn App.lengthen_shift(edit self, seconds: Int) {
 
 // The cursor follows the shift, so that it can be moved again.
 pub fn App.move_shift(edit self, direction: Direction) {
+  claim is_undoable(old self, self)
+  claim @copied == old @copied
+  claim if old @player < @plan.players.size { @player == old @player }
+  claim if can_move(old @plan.shifts, old @shift, direction) {
+    @shift == place_after(old @shift, direction)
+      and is_traded(old @plan, @plan, old @shift, @shift)
+      and @held is none
+  } else {
+    @plan == old @plan and @shift == old @shift
+  }
+
+  claim has_same_workload(old @plan, @plan)
+
   from = @shift
   if not @change((edit next) => next.move_shift(from, direction)) { return }
 
   @shift = from + direction.step
+  proof workload.trade_keeps_workload(old @plan, @plan, from, @shift)
   @notice = Notice { text: "Moved to {wording.shift_times(@plan, @shift)}." }
 
   // Two shifts of one length leave every span as it was, so `change_times` would miss them.

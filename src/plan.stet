@@ -425,11 +425,42 @@ pub table Direction | step: Int {
 pub fn Plan.move_shift(edit self, at: Size, direction: Direction) {
   require at < @shifts.size
 
+  claim succeeds == can_move(old @shifts, at, direction)
+  claim if succeeds {
+    is_traded(old self, self, at, place_after(at, direction))
+  } else {
+    self == old self
+  }
+
   to = at + direction.step
   if to < 0 { fail Refusal.already_first }
   if to == @shifts.size { fail Refusal.already_last }
   @shifts.swap(at, to)
   @shifts = absences_checked(@shifts, @absences)
+}
+
+pub spec fn place_after(at: Int, direction: Direction) -> Int {
+  if direction is :earlier { at - 1 } else { at + 1 }
+}
+
+pub spec fn can_move(shifts: [Shift], at: Int, direction: Direction) -> Bool {
+  0 <= place_after(at, direction) < shifts.size
+}
+
+// Each of these two shifts is where the other was. All the rest are as they were, at the same
+// times.
+pub spec fn is_traded(before: Plan, after: Plan, at: Int, to: Int) -> Bool {
+  has_same_setup(after, before)
+    and after.shifts.size == before.shifts.size
+    and every i, shift in before.shifts {
+      if i == at {
+        is_moved(shift, after, to, shift.seconds)
+      } else if i == to {
+        is_moved(shift, after, at, shift.seconds)
+      } else {
+        after.shifts[i] == shift and start_of(after.shifts, i) == start_of(before.shifts, i)
+      }
+    }
 }
 
 // Drops any shifts that would start after the game has ended, and has the last one end with it.

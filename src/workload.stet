@@ -1,6 +1,6 @@
 // Minutes, rest and time spent together. All times are seconds on the game clock.
 import ./lineup { plays }
-import ./plan { Plan, Shift }
+import ./plan { Plan, Shift, is_traded }
 
 // Returns each player's time on court.
 pub fn seconds_played(plan: Plan) -> List<Int> {
@@ -30,13 +30,38 @@ pub spec fn time_on_court(shifts: [Shift], player: Int) -> Int {
 }
 
 pub fn seconds_together(plan: Plan, player: Size, teammate: Size) -> Int {
-  claim result == plan.shifts.sum(shift => {
-    if shift.lineup.has(player) and shift.lineup.has(teammate) { shift.seconds } else { 0 }
-  })
+  claim result == time_together(plan.shifts, player, teammate)
 
   plan.shifts
     .filter(shift => plays(shift.lineup, player) and plays(shift.lineup, teammate))
     .sum(shift => shift.seconds)
+}
+
+spec fn time_together(shifts: [Shift], player: Size, teammate: Size) -> Int {
+  shifts.sum(shift => {
+    if shift.lineup.has(player) and shift.lineup.has(teammate) { shift.seconds } else { 0 }
+  })
+}
+
+// Nobody has gained or lost time on court, or time with any teammate.
+pub spec fn has_same_workload(before: Plan, after: Plan) -> Bool {
+  every player: Size {
+    time_on_court(after.shifts, player) == time_on_court(before.shifts, player)
+      and every teammate: Size {
+        time_together(after.shifts, player, teammate)
+          == time_together(before.shifts, player, teammate)
+      }
+  }
+}
+
+pub proof fn trade_keeps_workload(before: Plan, after: Plan, at: Size, to: Size) {
+  require at < before.shifts.size, to < before.shifts.size, is_traded(before, after, at, to)
+
+  claim has_same_workload(before, after)
+
+  // Only two terms of each sum have changed, and they've traded places.
+  prove after.shifts
+    == before.shifts.with_item_at(at, after.shifts[at]).with_item_at(to, after.shifts[to])
 }
 
 // An unbroken time on court, or on the bench.

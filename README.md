@@ -45,12 +45,15 @@ To start with your own squad, name a file that doesn't exist yet. Every change i
 | | `c`, `v` | Copy this lineup, paste it |
 | | `s`, `x` | Split this shift, remove it |
 | | `t`, `+`, `-` | Type its length, or change it by 30 seconds |
+| | `<`, `>` | Move it one place earlier or later, with its four, its length and its approval |
 | Squad | `n`, Enter, `x` | Add, edit or remove a player |
 
 While a dialog is open, only its own keys work, and Esc closes it.
 
 ### When a player is out
 Press `o` on their row, and type "Out from" and "Back at" in game time, with Enter after each. Leave "Back at" empty for the rest of the game, or empty "Out from" (Ctrl-U) to clear the absence. Each shift that has them on court in that time takes its fallback, and is a draft for you to approve. One `u` takes it all back.
+
+An absence stays at its game time. A shift that you time or move into the absence of one of its four loses its approval, and a message says so.
 
 | On the board | Means |
 |-|-|
@@ -67,6 +70,7 @@ Each proof is about a call that returns. None says that the program can't panic.
 - Every player in a shift is in the squad, and no two share a shirt.
 - Setting a lineup, and giving or withdrawing an approval, change that shift and nothing else. A lineup that has changed is a draft. Setting one is refused just when it brings on someone who's out.
 - Splitting, timing or removing a shift moves time only as NOTES.md says, and keeps the lineup of every shift that's left. A shift only loses its approval if it now holds someone who's out. Each is refused just when it would leave no shift, or one with no time, or when there's no other shift to trade time with. A refused change leaves the plan as it was.
+- Moving a shift trades it with its neighbor. Each keeps its four and its length, and keeps its approval unless it now holds someone who's out. Every other shift keeps its times, its four and its approval. A move is refused just when there's no neighbor on that side, and then changes nothing.
 - A new game length keeps just the shifts that start before it ends, and retimes only the last of them.
 
 **Absences**
@@ -77,13 +81,15 @@ Each proof is about a call that returns. None says that the program can't panic.
 - That each mended shift takes the very fallback that NOTES.md says, that one with none keeps its four, and that no other shift is split, are only tested. So are the counts and names in the messages, and the marks on the board.
 
 **The board's actions**
-- A swap, a chosen offer, a paste, an approval, a split, a removal and a step of time act on the cursor's shift. A swap or a paste that brings on someone who's out changes nothing. Any other swap is made if it fits, and otherwise opens the offers for that move. Submitting a dialog never approves a lineup.
+- A swap, a chosen offer, a paste, an approval, a split, a removal, a move and a step of time act on the cursor's shift. A swap or a paste that brings on someone who's out changes nothing. Any other swap is made if it fits, and otherwise opens the offers for that move. Submitting a dialog never approves a lineup.
 - Each of those that changes the plan is the next thing that undo takes back, as is a change to the squad, an absence, the limit or a length.
+- After a move, the cursor is on the moved shift and the same player, nobody is held, and a copied lineup is still copied. Where undo puts the cursor is only tested.
 - Submitting a dialog sets the limit, the game's length or the shift's length to the value that was read from it, and no other dialog changes the limit or the game's length. A player's form changes just that player, to what was read from it, and a valid one is only refused for a shirt that's taken. The absence form sets or clears the absence of the cursor's player, as it was read, or else changes nothing.
 - These proofs start at the action. Which key runs which action, and reading the points and times that you type, are only tested.
 
 **Minutes, rest and time together**
 - Once the squad has four players, each one's minutes are the sum of their shifts, and together they total four times the game's length. Two players' time together is the sum of the shifts that they share.
+- Moving a shift changes nobody's minutes, and no two players' time together.
 - A player's longest run and shortest rest each really occur, and none is longer or shorter. The spell before a shift goes back to when they last came on or off, or to the start.
 - These proofs stop at the number. Where it's drawn on a screen is only tested.
 
@@ -109,4 +115,4 @@ Each proof is about a call that returns. None says that the program can't panic.
 ## What's only tested
 Besides the parts named above: that no offer is listed twice, the messages, that a saved plan reads back the same, and that every change is saved.
 
-On generated plans, the tests compare offers, fallbacks and mending with a plain model, time each player second by second, follow the card and the offers as a coach would, and press random keys. They also check the printed card for squads of up to 100, and save with a failing disk, through crashes and power losses, and with two copies running.
+On generated plans, the tests compare offers, fallbacks and mending with a plain model, time each player second by second, follow the card and the offers as a coach would, and press random keys. They also check the printed card for squads of up to 100, move a shift in the largest plan, and save with a failing disk, through crashes and power losses, and with two copies running.

@@ -199,7 +199,7 @@ test "a shift can't be moved past either end of the game" {
 test "a move trades two stretches of the game, and only an absence withdraws an approval" (
   sample: Sample,
   injuries: Injuries,
-  drafts: u16,
+  drafts: u32,  // a bit for each shift, of which absences can make 18
 ) {
   var before = sample.plan_after(injuries)
   for at in 0..before.shifts.size {

@@ -69,34 +69,38 @@ Each proof is about a call that returns. None says that the program can't panic.
 - No approved lineup is over the limit, counted in half points, and any lineup within it can be approved unless it holds someone who's out. Changing the limit or a class withdraws just the approvals that it puts over.
 - Every player in a shift is in the squad, and no two share a shirt.
 - Setting a lineup, and giving or withdrawing an approval, change that shift and nothing else. A lineup that has changed is a draft. Setting one is refused just when it brings on someone who's out.
-- Splitting, timing or removing a shift moves time only as NOTES.md says, and keeps the lineup of every shift that's left. A shift only loses its approval if it now holds someone who's out. Each is refused just when it would leave no shift, or one with no time, or when there's no other shift to trade time with. A refused change leaves the plan as it was.
+- Splitting a shift halves it. Timing one trades time with the next, or with the one before if it's the last. Removing one gives its time to the one before, or to the next if it's the first.
+- Those three keep the lineup of every shift that's left, and its approval unless it now holds someone who's out. They're refused just when a shift would have no time, or when you time or remove the only shift. A refused change leaves the plan as it was.
 - Moving a shift trades it with its neighbor. Each keeps its four and its length, and keeps its approval unless it now holds someone who's out. Every other shift keeps its times, its four and its approval. A move is refused just when there's no neighbor on that side, and then changes nothing.
 - A new game length keeps just the shifts that start before it ends, and retimes only the last of them.
 
 **Absences**
 - No approved lineup holds a player who's out for that shift, whatever is changed later. Nor does an offer or a fallback.
-- A player has one absence at most. One is taken just when it starts in the game, and any return is after that and no later than the game's end. Clearing one changes no shift.
+- A player has one absence at most. It's accepted just when it starts in the game, and any return is after that and no later than the game's end. Clearing one changes no shift.
 - Marking a player out changes no lineup or approval outside their absence, or in a shift where they weren't on court, and approves nothing. Afterwards they're only on court while out in drafts that have no fallback.
 - A new game length keeps just the absences that start in time, and turns a return past its end into the rest of the game. Removing a player removes just their absence.
 - That each mended shift takes the very fallback that NOTES.md says, that one with none keeps its four, and that no other shift is split, are only tested. So are the counts and names in the messages, and the marks on the board.
 
 **The board's actions**
 - A swap, a chosen offer, a paste, an approval, a split, a removal, a move and a step of time act on the cursor's shift. A swap or a paste that brings on someone who's out changes nothing. Any other swap is made if it fits, and otherwise opens the offers for that move. Submitting a dialog never approves a lineup.
-- Each of those that changes the plan is the next thing that undo takes back, as is a change to the squad, an absence, the limit or a length.
+- Undo takes back the latest change to the plan, whether it was one of those or a change to the squad, an absence, the limit or a length.
 - After a move, the cursor is on the moved shift and the same player, nobody is held, and a copied lineup is still copied. Where undo puts the cursor is only tested.
-- Submitting a dialog sets the limit, the game's length or the shift's length to the value that was read from it, and no other dialog changes the limit or the game's length. A player's form changes just that player, to what was read from it, and a valid one is only refused for a shirt that's taken. The absence form sets or clears the absence of the cursor's player, as it was read, or else changes nothing.
-- These proofs start at the action. Which key runs which action, and reading the points and times that you type, are only tested.
+- The limit, the game's length and a shift's length are set to what you enter, unless that's refused. No other dialog changes the limit or the game's length.
+- A player's form sets the shirt, name and class that you enter, and changes nobody else's. A valid one is only refused for a shirt that's taken.
+- The absence form sets or clears the absence of the cursor's player as you enter it, or else changes nothing.
+- What a new limit, a new game length or a change to the squad does to shifts and absences is proved of the plan's own code, as above. It isn't proved that the screens change nothing more, such as withdrawing another approval or clearing an absence.
+- Which key runs which action, which four `c` copies or `d` drafts, and reading the points and times that you type, are only tested.
 
 **Minutes, rest and time together**
 - Once the squad has four players, each one's minutes are the sum of their shifts, and together they total four times the game's length. Two players' time together is the sum of the shifts that they share.
 - Moving a shift changes nobody's minutes, and no two players' time together.
-- A player's longest run and shortest rest each really occur, and none is longer or shorter. The spell before a shift goes back to when they last came on or off, or to the start.
+- A player's longest run and shortest rest each really occur, and none is longer or shorter. Their time in the board's "Before" column goes back to when they last came on or off, or to the start.
 - These proofs stop at the number. Where it's drawn on a screen is only tested.
 
 **Offers and fallbacks**
 - The substitutions found for a move are all those that make it by changing one or two players within the limit and hold nobody who's out, and no others. Singles come first, and then the most points.
 - The text of an offer's Off and On cells gives the shirts of just the players who move, and its Points cell gives the new total. Which offer a row shows, the names beside the shirts, and fitting the cells on the screen, are only tested.
-- A fallback is within the limit and leaves out the lost player and anyone who's out, and no such lineup changes fewer players. Ties go by points, then minutes, then the order of the squad. None is found only when none exists.
+- A fallback is within the limit and leaves out the lost player and anyone who's out, and no such lineup changes fewer players. Ties go to the most points, then the fewest minutes, then the order of the squad. None is found only when none exists.
 
 **The bench card**
 - `--card` prints every shift of the plan that it read, once and in order, with the right times, total and verdict.
@@ -105,8 +109,9 @@ Each proof is about a call that returns. None says that the program can't panic.
 - The lost player's name, the card's first two lines, its list of absences and its table of minutes are only tested.
 
 **Saving**
-- Opening a file gives the plan that was read from it, or a new one if it's missing. It never succeeds on a file that isn't a plan.
-- Only a save writes to a file. It only asks to replace contents that this run read or tried to write, and it only succeeds if the plan was already saved or the write worked. After a save that fails, no plan counts as saved. The check and the write themselves are the standard library's.
+- Opening a file gives the plan that was read from it, or a new one if it's missing. The reading itself is only tested, here and for `--card`. That includes refusing a file that isn't a plan, so that it's never saved over.
+- Only a save writes to a file, and it only asks to replace what this run read there or tried to write. Checking that the file still holds that, and writing it, are left to the standard library.
+- A save only succeeds if the plan was already saved or the write worked. After one that fails, no plan counts as saved.
 
 ## What's checked as it runs
 - That a lineup's four all differ is checked whenever one is made.

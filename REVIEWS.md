@@ -26,3 +26,25 @@ The program is right in each case. In a scratch copy, each of these slips left e
 - Editing a player clears their absence. **All 152 tests pass too.**
 - A file that isn't a plan opens as a new plan, and so can be saved over. A test catches this.
 - `c` copies the first shift's four, wherever the cursor is. A test catches this.
+
+## 2027-01-09, at ea25bc3
+**No bug found.** This review looked where the one above didn't: at what the screens show, at other squads than the example's, and at how keys and files reach the program.
+
+### What was tried
+All of it was on the built program, in a terminal.
+- 15,000 random actions on about 190 random plans, of 4 to 16 players at the start, with the terminal resized along the way. The screens were read back and compared with a model written for this review: the board's cells, marks, minutes, "Before" column and fallbacks, and the squad's runs, rests and time together.
+- In those, about 1,800 chosen offers each gave the lineup that its row named. Setting the limit, and adding or editing a player, changed nothing more than NOTES.md says, and undo went back through all of them.
+- Whole forms typed in one burst, 40,000 random keys with broken UTF-8 and pastes among them, terminals down to 1 by 1, and Ctrl-Z with a dialog open. Nothing panicked.
+- Files edited by hand: a byte-order mark, CRLF, repeated or misspelled fields, bad lineups and huge numbers. Names with joiners, emoji and combining marks.
+- A missing folder that's made later, a dangling link, a limit on file size, and 60 SIGKILLs in a stream of saves. The file always stayed a valid plan, and a plan that was printed because it couldn't be saved could be opened.
+- Speed: keys take about 10 ms after 10,000 changes. With 100 players and no fallback at all, a key on the board takes 0.1 s, and the card's screen opens in 2 s.
+
+A read-only file is still untried, since this session also ran as root.
+
+### For the owner to decide
+None of these breaks a rule in NOTES.md, but each could hurt a coach. The worst is first, and all but the last start from the example plan.
+1. **A forgotten second window can take over the file.** Use a file that the program has saved before, and open it twice. Press `>` in the first copy, and `x` in the second, which says "Not saved". Now press `u` in the first. The file is as it was, so within 2 seconds the second copy saves its plan, which has lost a shift. The first still shows seven shifts. It quits with 0 and no warning, or else can't save its next change. Should a copy that has met someone else's change stop trying?
+2. **A short absence on the bench can block the mending of a long shift.** Mark Gus and Hana out from 16:00 to 17:00, and then Dev from 16:00 to 24:00. It says "Couldn't mend shift 5: no fallback", and Dev stays on for all eight minutes, though Ben, Carmen, Eli and Hana could play from 17:00. Splitting the shift there by hand, and submitting again, finds them. Should mending also split where someone on the bench comes back?
+3. **`x` and `u` say nothing.** On the board, `x` removes shift 1 and saves at once, with no message, and its five minutes go to a shift that stays approved. `u` doesn't say what it took back, even on a screen that doesn't show it. A slip is easy to miss until it's too late to undo. Should each give a message?
+4. **Correcting a mistyped limit doesn't bring the approvals back.** Type 7 under `L`, and then 8. All seven shifts are drafts, and only undo restores the five approvals. Should the message mention `u`?
+5. **A new plan's file is private.** It's made with mode 0600, even with a umask of 022, so an assistant with another account can't print the card. An existing file keeps its mode. Is that wanted?

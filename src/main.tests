@@ -1,4 +1,5 @@
 // These tests run the real main on a simulated machine, with a disk and terminals.
+import tasks
 import extra/tui
 import server/scenarios {
   HostProcess, becomes_true, main_host, read_file, run_command, start_command, write_file,
@@ -33,6 +34,20 @@ fn with_club_saved(scene: fn()) {
     write_file("plan.json", plan_file.encode(club()))
     scene()
   })
+}
+
+fn with_example_saved(scene: fn()) {
+  scenarios.run(main, autostart: false, () => {
+    write_file("plan.json", plan_file.encode(example()))
+    scene()
+  })
+}
+
+// The plan that the program printed as it ended, if any.
+fn printed_plan(program: HostProcess) -> Plan? {
+  after_screen = try program.terminal_output().cut_text("\x1b[?1049l").1
+  start = try after_screen.find('{')
+  plan_file.decode(after_screen[start..].lines()[0])
 }
 
 test "a new plan is saved, and is there the next time" with scenarios {
@@ -117,6 +132,23 @@ test "of two copies that change one plan at once, one saves and the other says t
     (limit, loser) = if codes[0] == 0 { (14, copies[1]) } else { (18, copies[0]) }
     expect saved_plan().limit_half_points == limit
     expect loser.terminal_output().contains("\"limit_half_points\":{32 - limit}")
+  })
+}
+
+test "a second window that was refused doesn't save when the first one undoes its change"
+    with scenarios {
+  with_example_saved(() => {
+    (first, second) = (start(), start())
+    press(first, ">", "Moved to 3:00-8:00.")
+    press(second, "x", "Not saved")
+    press(first, "u", "Shift 1  0:00-5:00")
+    expect tasks.sleep(5s) is :woke
+    expect saved_plan() == example() and screen(second).contains("Not saved")
+
+    second.type_text("q")
+    expect second.wait_for_exit(1s) == 1 and printed_plan(second)?.shifts.size == 6
+    first.type_text(">q")
+    expect first.wait_for_exit(1s) == 0 and saved_plan().shifts[1] == example().shifts[0]
   })
 }
 

@@ -64,6 +64,14 @@ pub fn PlanFile.save(edit self, plan: Plan) {
     (old @own_versions).has(version) or (version is some(written) and written == encode(plan).bytes)
   }
 
+  // Once it has met someone else's work, nothing that the file may hold can be replaced again.
+  claim if (old @own_versions).is_empty() { @own_versions.is_empty() }
+  claim if any file_changes.snapshot(_, _) returned seen {
+    seen.bytes is not none and not (old @own_versions).has(seen.bytes)
+  } {
+    @own_versions.is_empty()
+  }
+
   // The plan only counts as saved once it has been written.
   claim succeeds == @holds(plan)
   claim if succeeds {

@@ -1,5 +1,6 @@
 import sim
 import system { FakeDisk }
+import tasks
 import ./absence { Absence }
 import ./samples { club }
 
@@ -91,6 +92,67 @@ test "what someone else has saved is left alone, even after a save that failed" 
   }
 
   expect io.read_text("plan.json") == theirs
+}
+
+// There are only three plans, so that the file often comes back to what it held before.
+type Version = Int where 0 <= it <= 2
+type Step = save(Version) | replace(Version) | delete
+
+fn plan_for(version: Version) -> Plan {
+  var plan = club()
+  plan.set_limit(16 + version)
+  plan
+}
+
+fn in_file() -> Plan? { decode(try file_changes.snapshot("plan.json").bytes) }
+
+test "a save works just if the file is as this run left it, and has never held another's work" (
+  steps: List<Step>,
+) {
+  io.save("plan.json", encode(plan_for(0)))
+  var file = open("plan.json").0, mine = plan_for(0), is_saved = true, has_met_other = false
+  for step in steps {
+    match step {
+      :replace(version) => io.save("plan.json", encode(plan_for(version)))
+      :delete => io.remove("plan.json")
+      :save(version) => {
+        (plan, found) = (plan_for(version), in_file())
+        if is_saved and plan == mine { continue }
+
+        if found is some(other) and other != mine { has_met_other = true }
+        is_saved = found == mine and not has_met_other
+        if is_saved {
+          file.save(plan)
+          mine = plan
+          expect in_file() == plan
+        } else {
+          expect file.save(plan) fails io.Error { .. }
+          expect in_file() == found
+        }
+      }
+    }
+  }
+}
+
+// Opens the file, and says whether a change to it was saved.
+fn open_and_save(version: Version) -> (PlanFile, Bool) {
+  var file = open("plan.json").0
+  file.save(plan_for(version)) catch _ { return (file, false) }
+  (file, true)
+}
+
+test "of two runs that save at the same moment, the one that's refused never saves afterwards" {
+  io.save("plan.json", encode(plan_for(0)))
+  (one, other) = simulate(only: [], () => tasks.all(() => open_and_save(1), () => open_and_save(2)))
+  io.save("plan.json", encode(plan_for(0)))
+  for (opened, was_saved) in [one, other] {
+    var file = copy opened
+    if not was_saved {
+      expect file.save(plan_for(1)) fails io.Error { reason: :changed, .. }
+    }
+  }
+
+  expect in_file() == plan_for(0)
 }
 
 const example: [u8] = embed "../example.json"

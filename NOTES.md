@@ -16,6 +16,7 @@
 10. Marking a player out changes no lineup or approval outside their absence, and approves nothing.
 11. Moving a shift changes nobody's minutes, and no two players' time together.
 12. When a shift is moved, every shift but it and the neighbor that it trades with keeps its times, its four and its approval.
+13. A window that has met someone else's work in my file never writes over that file afterwards.
 
 ## Other rules
 - The limit is the one total that I enter, whoever is on court. For a player with an allowance I enter their class less that allowance, which is why a class may be 0.
@@ -39,7 +40,8 @@
 - A tiny terminal keeps the fallbacks whole, so under 11 rows (more, where lines wrap) the board shows no players, though its keys still work.
 - "Max run" is a player's longest unbroken time on court. "Min rest" is their shortest break between two such runs.
 - Undo goes back as far as the start of this run of the program.
-- A file that isn't a valid plan is left alone, and so is one that someone else has changed since it was opened. While the plan can't be saved, the screen says so and it's tried again every 2 seconds, even if the change is undone. If it still can't be at the end, the plan is printed and the exit code is 1.
+- A file that isn't a valid plan is left alone, and so is one that someone else has changed since it was opened. A window that has found other contents there never saves again, whatever the file holds later.
+- While the plan can't be saved, the screen says so, even if the change is undone. Any other failure, a missing file included, is tried again every 2 seconds. If it still can't be saved at the end, the plan is printed and the exit code is 1.
 - There's no second file: a plan that can't be saved is only printed, and a file that was deleted while the board was open isn't made again.
 - The file is only looked at when there's a change to save. Quitting doesn't recheck it.
 

@@ -10,7 +10,8 @@ pub type PlanFile {
   // written or not, or may have found someone else's work there.
   saved: Plan?,
   // What this run last read or saved, and what it has tried to save since. Anything else in the
-  // file is someone else's work.
+  // file is someone else's work. Meeting that empties this list for good, so that the file is left
+  // alone even if it goes back to what it held.
   own_versions: List<List<u8>?>,
 }
 
@@ -52,7 +53,8 @@ pub fn encode(plan: Plan) -> Text { json.pretty(json.encode(plan)) + "\n" }
 
 pub fn PlanFile.holds(self, plan: Plan) -> Bool { @saved is some(saved) and saved == plan }
 
-// Fails with `changed` rather than overwrite what someone else has saved.
+// Fails with `changed` rather than overwrite what someone else has saved, and at each call after
+// that.
 pub fn PlanFile.save(edit self, plan: Plan) {
   claim never uses files except [file_changes.snapshot, file_changes.Snapshot.replace_if_unchanged]
   claim before file_changes.Snapshot.replace_if_unchanged(replaced, path, written) {
@@ -66,11 +68,13 @@ pub fn PlanFile.save(edit self, plan: Plan) {
 
   // Once it has met someone else's work, nothing that the file may hold can be replaced again.
   claim if (old @own_versions).is_empty() { @own_versions.is_empty() }
-  claim if any file_changes.snapshot(_, _) returned seen {
-    seen.bytes is not none and not (old @own_versions).has(seen.bytes)
-  } {
-    @own_versions.is_empty()
+  claim every file_changes.snapshot(_, _) returned seen {
+    seen.bytes is none or (old @own_versions).has(seen.bytes) or @own_versions.is_empty()
   }
+
+  claim not file_changes.Snapshot.replace_if_unchanged failed io.Error { reason: :changed, .. }
+    or @own_versions.is_empty()
+    or (last file_changes.snapshot returned seen and seen.bytes is none)
 
   // The plan only counts as saved once it has been written.
   claim succeeds == @holds(plan)
@@ -87,11 +91,24 @@ pub fn PlanFile.save(edit self, plan: Plan) {
 
   @saved = none
   seen = file_changes.snapshot(@path)
-  if not @own_versions.has(seen.bytes) { fail io.error(@path, :changed) }
+  if not @own_versions.has(seen.bytes) {
+    if seen.bytes is not none { @own_versions = [] }
+    fail io.error(@path, :changed)
+  }
 
   bytes = encode(plan).into_bytes()
   @own_versions = [seen.bytes, bytes]
-  seen.replace_if_unchanged(@path, bytes)
+  seen.replace_if_unchanged(@path, bytes) catch e {
+    // Someone has saved in the moment since it was read, unless the file has only gone missing.
+    if e.reason is :changed and (seen.bytes is none or not is_missing(@path)) { @own_versions = [] }
+    fail e
+  }
+
   @saved = plan
   @own_versions = [bytes]
+}
+
+// A file that can't be read may be there, so it doesn't count.
+fn is_missing(path: Path) -> Bool {
+  (file_changes.snapshot(path).bytes is none) catch _ { false }
 }

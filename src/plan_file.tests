@@ -155,6 +155,25 @@ test "of two runs that save at the same moment, the one that's refused never sav
   expect in_file() == plan_for(0)
 }
 
+test "a file that's moved away in the middle of a save is saved once it's back" {
+  io.save("plan.json", encode(plan_for(0)))
+  var file = open("plan.json").0
+  _ = simulate(
+    only: [],
+    () => tasks.all(
+      () => file.save(plan_for(1)) catch _ {},
+      () => {
+        _ = tasks.sleep(Duration.from_ms(Sim.below(3)))
+        io.rename("plan.json", "away.json")
+      },
+    ),
+  )
+
+  if not io.exists("plan.json") { io.rename("away.json", "plan.json") }
+  file.save(plan_for(2))
+  expect in_file() == plan_for(2)
+}
+
 const example: [u8] = embed "../example.json"
 
 // It was saved before there were absences.

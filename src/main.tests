@@ -177,6 +177,56 @@ test "undo doesn't make a plan count as saved, once someone else has replaced th
   })
 }
 
+fn delete_file() {
+  main_host().edit_disk(disk => _ = disk.files.swap_remove("plan.json"))
+}
+
+test "a changed plan is printed at the end if its file is gone, or holds another" with scenarios {
+  with_example_saved(() => {
+    program = start()
+    press(program, ">", "Moved to 3:00-8:00.")
+    changed = saved_plan()
+    expect changed.shifts[0].lineup == [4, 5, 6, 7]
+
+    is_deleted = each(true, false)
+    if is_deleted { delete_file() } else { write_file("plan.json", plan_file.encode(example())) }
+    left = read_file("plan.json")
+    expect (left is none) == is_deleted
+
+    if each(true, false) {
+      program.type_text(each("q", "\x03"))
+    } else {
+      program.signal(each(:term, :int, :hup))
+    }
+
+    expect program.wait_for_exit(1s) == 1 and printed_plan(program) == changed
+    reason = if is_deleted { "no such file" } else { "it has changed" }
+    expect program.terminal_output().contains(reason) and read_file("plan.json") == left
+  })
+}
+
+test "a run that changed nothing ends quietly, even if its file is gone" with scenarios {
+  with_example_saved(() => {
+    program = start()
+    delete_file()
+    program.type_text("q")
+    expect program.wait_for_exit(1s) == 0 and printed_plan(program) is none
+    expect read_file("plan.json") is none
+  })
+}
+
+test "a plan is saved once its missing file is back" with scenarios {
+  with_example_saved(() => {
+    program = start()
+    delete_file()
+    press(program, ">", "Not saved")
+    write_file("plan.json", plan_file.encode(example()))
+    expect becomes_true(5s, () => saved_plan().shifts[1] == example().shifts[0])
+    program.type_text("q")
+    expect program.wait_for_exit(1s) == 0 and printed_plan(program) is none
+  })
+}
+
 test "a file that isn't a plan is left alone" with scenarios {
   scenarios.run(main, autostart: false, () => {
     write_file("plan.json", "shopping list")

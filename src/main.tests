@@ -4,6 +4,7 @@ import extra/tui
 import server/scenarios {
   HostProcess, becomes_true, main_host, read_file, run_command, start_command, write_file,
 }
+import ./driver { Driver }
 import ./plan { Plan }
 import ./samples { club, example }
 
@@ -202,6 +203,65 @@ test "a changed plan is printed at the end if its file is gone, or holds another
     expect program.wait_for_exit(1s) == 1 and printed_plan(program) == changed
     reason = if is_deleted { "no such file" } else { "it has changed" }
     expect program.terminal_output().contains(reason) and read_file("plan.json") == left
+  })
+}
+
+type Event = move | set_limit | undo | delete | replace | put_back | fill_disk | free_disk | wait
+type Events = List<Event> where it.size <= 6
+type Stop = quit | ctrl_c | signal
+
+test "however a run goes and ends, a changed plan is either in the file or printed" (
+  events: Events,
+  stop: Stop,
+) with scenarios {
+  with_example_saved(() => {
+    program = start()
+
+    // This gets the same keys, and so has the plan that the coach sees.
+    var coach = Driver(example()), has_changed = false
+    for event in events {
+      match event {
+        :move | :set_limit | :undo => {
+          keys = if event is :move { ">" } else if event is :undo { "u" } else { "L9\r" }
+          _ = coach.press(keys)
+          program.type_text(keys)
+        }
+        :delete => delete_file()
+        :replace => write_file("plan.json", plan_file.encode(club()))
+        :put_back => write_file("plan.json", plan_file.encode(example()))
+        :fill_disk => main_host().edit_disk(disk => disk.free_bytes = 0)
+        :free_disk => main_host().edit_disk(disk => disk.free_bytes = 1 << 30)
+        :wait => _ = tasks.sleep(3s)
+      }
+
+      _ = tasks.sleep(100ms)
+      if coach.state.plan != example() { has_changed = true }
+    }
+
+    before = read_file("plan.json")
+    match stop {
+      :quit => program.type_text("q")
+      :ctrl_c => program.type_text("\x03")
+      :signal => program.signal(:term)
+    }
+
+    code = program.wait_for_exit(1s)
+    if printed_plan(program) is some(printed) {
+      expect has_changed and printed == coach.state.plan and code == 1
+      expect read_file("plan.json") == before
+    } else {
+      expect code == match stop {
+        :quit => 0
+        :ctrl_c => 130
+        :signal => 143
+      }
+
+      expect if has_changed {
+        saved_plan() == coach.state.plan
+      } else {
+        read_file("plan.json") == before
+      }
+    }
   })
 }
 

@@ -17,6 +17,7 @@
 11. Moving a shift changes nobody's minutes, and no two players' time together.
 12. When a shift is moved, every shift but it and the neighbor that it trades with keeps its times, its four and its approval.
 13. A window that has met someone else's work in my file never writes over that file afterwards.
+14. When I quit after changing my plan, it's either in the file or printed.
 
 ## Other rules
 - The limit is the one total that I enter, whoever is on court. For a player with an allowance I enter their class less that allowance, which is why a class may be 0.
@@ -43,7 +44,7 @@
 - A file that isn't a valid plan is left alone, and so is one that someone else has changed since it was opened. A window that has found other contents there never saves again, whatever the file holds later.
 - While the plan can't be saved, the screen says so, even if the change is undone. Any other failure, a missing file included, is tried again every 2 seconds. If it still can't be saved at the end, the plan is printed and the exit code is 1.
 - There's no second file: a plan that can't be saved is only printed, and a file that was deleted while the board was open isn't made again.
-- The file is only looked at when there's a change to save. Quitting doesn't recheck it.
+- The file is looked at when there's a change to save, and again at the end of a run that changed the plan, even if that was undone. If it's gone by then or holds anything else, it's left so, and the plan counts as one that can't be saved. That goes for Ctrl-C and a signal to stop as well, exit code included. A run that changed nothing ends quietly.
 
 ### Moving a shift
 - A shift trades places with the one before or after it. Each takes its four, its length and its approval with it, and together they fill the same part of the game. Shifts are never joined.

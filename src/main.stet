@@ -6,6 +6,7 @@ import io
 import json
 import screen_io { ScreenIo }
 import terminal
+import unix
 import extra/term_ui as ui
 import ./app { App }
 import ./card
@@ -40,8 +41,9 @@ fn autosave(edit state: State) {
   state.app.save_problem = none
 }
 
-// Takes over the terminal, runs the view until it ends, and then puts the terminal back.
-fn run_on_screen(edit state: State) -> ui.Ending {
+// Takes over the terminal, runs the view until it ends, and then puts the terminal back. Returns
+// the exit code, and the signal that stopped it, if one did.
+fn run_on_screen(edit state: State) -> (u8, unix.SignalKind?) {
   // Esc and a quick second key are two keys here, since nothing uses Alt. With the mouse left
   // alone, the terminal can still select text.
   options = ui.Options { uses_alt: false, uses_mouse: false }
@@ -50,29 +52,34 @@ fn run_on_screen(edit state: State) -> ui.Ending {
       view.show(edit draft.app)
       autosave(edit draft)
     })
-  })
+  }) catch e {
+    return (io.report(1, "four-on-court: can't use the terminal: {e}"), none)
+  }
 
-  // If a signal stopped the program, it exits by that signal once main has returned.
-  if received is some(signal) { Signals.exit_with_signal(signal) }
-  ending
+  match ending {
+    :quit => (0, received)
+    :interrupted => (130, received)  // as a shell reports Ctrl-C
+  }
 }
 
 fn run_board(path: Path) -> u8 {
-  (file, plan) = plan_file.open(path)
-  var state = State { app: App.new(plan), file }
-  ending = run_on_screen(edit state) catch e {
-    return io.report(1, "four-on-court: can't use the terminal: {e}")
+  // However the board ends, its plan passes the last check of the file, or else is printed.
+  claim if succeeds {
+    PlanFile.finish returned _
+      or (Console.print called and result == 1 and not Signals.exit_with_signal called)
   }
 
-  state.file.save(state.app.plan) catch e {
+  (file, plan) = plan_file.open(path)
+  var state = State { app: App.new(plan), file }
+  (exit_code, received) = run_on_screen(edit state)
+  state.file.finish(state.app.plan) catch e {
     Console.print(json.encode(state.app.plan))
     return io.report(1, "four-on-court: can't save the plan, so it's printed above: {e}")
   }
 
-  match ending {
-    :quit => 0
-    :interrupted => 130  // as a shell reports Ctrl-C
-  }
+  // If a signal stopped the program, it exits by that signal once main has returned.
+  if received is some(signal) { Signals.exit_with_signal(signal) }
+  exit_code
 }
 
 fn print_card(path: Path) -> u8 {

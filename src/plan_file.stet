@@ -6,9 +6,13 @@ import ./plan { Plan }
 
 pub type PlanFile {
   path: Path,
-  // The plan that the file is known to hold. It's none after a failed save, which may have been
-  // written or not, or may have found someone else's work there.
-  saved: Plan?,
+  // The plan that was opened, or the last one that this run tried to save.
+  latest: Plan,
+  // This is false after a failed save, which may have been written or not, or may have found
+  // someone else's work there.
+  is_saved: Bool,
+  // This run has tried to save some other plan than the one that it opened.
+  has_changed: Bool = false,
   // What this run last read or saved, and what it has tried to save since. Anything else in the
   // file is someone else's work. Meeting that empties this list for good, so that the file is left
   // alone even if it goes back to what it held.
@@ -33,17 +37,19 @@ pub fn open(path: Path) -> (PlanFile, Plan) {
     }
   }
 
+  claim if succeeds { result.0.latest == result.1 and not result.0.has_changed }
+
   contents = file_changes.snapshot(path).bytes
   plan = if contents is some(bytes) { decode(bytes) } else { Plan.new() }
 
   // A run that was killed as it saved can leave a plan that a power loss would still take back. If
   // that can't be ruled out, the plan is saved again.
-  var saved: Plan? = plan
+  var is_saved = true
   if contents is not none {
-    io.sync_parent(path) catch _ { saved = none }
+    io.sync_parent(path) catch _ { is_saved = false }
   }
 
-  (PlanFile { path, saved, own_versions: [contents] }, plan)
+  (PlanFile { path, latest: plan, is_saved, own_versions: [contents] }, plan)
 }
 
 // This tests the plan's claims, so a file that was edited by hand can't break them.
@@ -51,7 +57,7 @@ pub fn decode(bytes: [u8]) -> Plan { json.decode_saved<Plan>(bytes) }
 
 pub fn encode(plan: Plan) -> Text { json.pretty(json.encode(plan)) + "\n" }
 
-pub fn PlanFile.holds(self, plan: Plan) -> Bool { @saved is some(saved) and saved == plan }
+pub fn PlanFile.holds(self, plan: Plan) -> Bool { @is_saved and @latest == plan }
 
 // Fails with `changed` rather than overwrite what someone else has saved, and at each call after
 // that.
@@ -87,12 +93,19 @@ pub fn PlanFile.save(edit self, plan: Plan) {
     if @holds(other) { other == plan }
   }
 
+  claim @latest == plan and @has_changed == (old @has_changed or plan != old @latest)
+
   if @holds(plan) { return }
 
-  @saved = none
+  if plan != @latest { @has_changed = true }
+  @latest = plan
+  @is_saved = false
+  if @own_versions.is_empty() { fail io.error(@path, :changed) }
+
   seen = file_changes.snapshot(@path)
   if not @own_versions.has(seen.bytes) {
-    if seen.bytes is not none { @own_versions = [] }
+    if seen.bytes is none { fail io.error(@path, :missing) }
+    @own_versions = []
     fail io.error(@path, :changed)
   }
 
@@ -104,8 +117,25 @@ pub fn PlanFile.save(edit self, plan: Plan) {
     fail e
   }
 
-  @saved = plan
+  @is_saved = true
   @own_versions = [bytes]
+}
+
+// The last save of a run. If the run has changed the plan, this also fails if the file has been
+// deleted or replaced since that was saved, and leaves it so.
+pub fn PlanFile.finish(edit self, plan: Plan) {
+  claim if succeeds and (old @has_changed or plan != old @latest) {
+    last file_changes.snapshot(from, _) returned seen
+      and from == @path
+      and seen.bytes is some(held)
+      and held == encode(plan).bytes
+  }
+
+  @save(plan)
+  if not @has_changed { return }
+
+  held = file_changes.snapshot(@path).bytes else fail io.error(@path, :missing)
+  if held != encode(plan).bytes { fail io.error(@path, :changed) }
 }
 
 // A file that can't be read may be there, so it doesn't count.

@@ -79,6 +79,51 @@ test "a shift that can't be mended is named, and has no fallbacks" {
     == ["Out: #12 Dev from 24:00", "Out: #21 Gus from 28:00", "Out: #2 Hana from 24:00"]
 }
 
+// Gus and Hana are out for this time. Without one of them or Dev, no four are within the limit.
+fn light_bench_out(from: Str, back: Str) -> Text { mark(7, from, back) + mark(8, from, back) }
+
+test "a shift with no fallback is mended from when the bench is back, and one undo takes it back" {
+  var coach = Driver(example())
+  _ = coach.press(light_bench_out("16:00", "17:00"))
+  before = copy coach.state.plan
+  expect coach.press(mark(4, "16:00", "24:00"))
+    .contains("Mended 1 shift. Couldn't mend shift 5: no fallback.")
+  expect coach.state.plan.shifts.size == 8
+  expect shows(coach.press(go(5, 1)), "Shift 5 16:00-17:00 8.0 of 8.0 PLAYER OUT")
+  expect names(coach.state, 5) == "Amara Ben Carmen Dev"
+  expect shows(coach.press("l"), "Shift 6 17:00-24:00 8.0 of 8.0 DRAFT")
+  expect names(coach.state, 6) == "Ben Carmen Eli Hana"
+
+  _ = coach.press("u")
+  expect coach.state.plan == before and before.shifts == example().shifts
+  expect before.absences.map(away => away.player) == [6, 7]
+}
+
+test "a shift with no fallback in its middle is mended on both sides" {
+  var coach = Driver(example())
+  expect coach.press(light_bench_out("18:00", "19:00") + mark(4, "16:00", "24:00"))
+    .contains("Mended 2 shifts. Couldn't mend shift 6: no fallback.")
+  expect coach.state.plan.shifts.size == 9 and names(coach.state, 6) == "Amara Ben Carmen Dev"
+  (shift, times) = each((5, "16:00-18:00"), (7, "19:00-24:00"))
+  expect shows(coach.press(go(shift, 1)), "Shift {shift} {times} 8.0 of 8.0 DRAFT")
+  expect names(coach.state, shift) == "Ben Carmen Eli Hana"
+}
+
+test "a shift that has a fallback isn't split at another player's absence" {
+  var coach = Driver(example())
+  _ = coach.press(mark(7, "16:00", "17:00") + mark(4, "16:00", "24:00"))
+  expect shows(coach.press(go(5, 1)), "Shift 5 16:00-24:00 8.0 of 8.0 DRAFT")
+  expect coach.state.plan.shifts.size == 7 and names(coach.state, 5) == "Ben Carmen Eli Hana"
+}
+
+test "a shift is left whole if no part of it would have a fallback" {
+  var coach = Driver(example())
+  _ = coach.press(light_bench_out("16:00", "24:00") + mark(5, "20:00", "21:00"))
+  expect coach.press(mark(4, "16:00", "24:00"))
+    .contains("Mended 0 shifts. Couldn't mend shift 5: no fallback.")
+  expect coach.state.plan.shifts.size == 7
+}
+
 test "every shift that can't be mended is named, even on a narrow screen" {
   var coach = Driver(plan_with([4, 4, 4, 4]), size: (40, 24))
   words = coach.press("sssslllllsss" + mark(1, "0")).words().list().join(" ")

@@ -1,9 +1,9 @@
 // Takes a player out of the shifts that they can't play.
 import ./absence { Absence }
 import ./fallback
-import ./lineup { plays }
+import ./lineup { Lineup, is_legal, plays }
 import ./plan {
-  Plan, has_same_setup, has_same_starts, is_absence_set, is_changed_only_during, is_out,
+  Plan, has_same_setup, has_same_starts, is_absence_set, is_changed_only_during, is_out, start_of,
 }
 
 // How many shifts took a fallback, and which had none.
@@ -52,15 +52,28 @@ pub fn mark_out(edit plan: Plan, away: Absence) -> Report {
 }
 
 // The player has this absence, and nothing outside it has changed. They're only left on court in it
-// where there's no fallback.
+// where there's no fallback, not even for one second of the shift.
 pub spec fn is_marked_out(before: Plan, after: Plan, away: Absence) -> Bool {
   is_absence_set(before, after, away.player, away)
     and is_changed_only_during(before.shifts, after.shifts, away)
     and every at, shift in after.shifts {
       if shift.lineup.has(away.player) and is_out(after, at, away.player) {
         fallback.is_impossible(after, at, away.player)
+          and has_no_lineup(after, start_of(after.shifts, at), start_of(after.shifts, at + 1))
       }
     }
+}
+
+// These four are within the limit, and none of them is out for any of the seconds in `start..end`.
+spec fn can_play(plan: Plan, four: Lineup, start: Int, end: Int) -> Bool {
+  is_legal(four, plan.players, plan.limit_half_points)
+    and every away in plan.absences { not (four.has(away.player) and away.meets(start, end)) }
+}
+
+spec fn has_no_lineup(plan: Plan, start: Int, end: Int) -> Bool {
+  every second in start..end {
+    every four: Lineup { not can_play(plan, four, second, second + 1) }
+  }
 }
 
 // The plans only differ in the lineups of drafts before `end` that held the player while out.

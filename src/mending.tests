@@ -108,3 +108,18 @@ test "mending does just what the rules say, second by second" (
 
   expect report == expected
 }
+
+test "a player is only left on court while out in seconds that no four could play" (
+  sample: Sample,
+  earlier: Injuries,
+  injury: Injury,
+) {
+  var plan = sample.plan_after(earlier)
+  away = injury.absence(plan)
+  _ = mark_out(edit plan, away)
+  for second, court in model.timeline(plan) {
+    if court.has(away.player) and model.is_away(plan, away.player, second) {
+      expect not model.has_lineup(plan, second)
+    }
+  }
+}

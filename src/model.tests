@@ -22,9 +22,18 @@ pub fn is_out(plan: Plan, at: Size, player: Size) -> Bool {
 
 // Every way to choose four players who aren't out for the shift, within the limit.
 pub fn legal_lineups(plan: Plan, at: Size) -> List<List<Size>> {
+  lineups_without(plan, player => is_out(plan, at, player))
+}
+
+// Says whether any four within the limit could play this one second.
+pub fn has_lineup(plan: Plan, second: Int) -> Bool {
+  not lineups_without(plan, player => is_away(plan, player, second)).is_empty()
+}
+
+fn lineups_without(plan: Plan, is_left_out: fn(Size) -> Bool) -> List<List<Size>> {
   var groups: List<List<Size>> = [[]]
   for player in 0..plan.players.size {
-    if is_out(plan, at, player) { continue }
+    if is_left_out(player) { continue }
     for group in copy groups {
       if group.size < 4 { groups.push(group + [player]) }
     }

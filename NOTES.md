@@ -18,6 +18,7 @@
 12. When a shift is moved, every shift but it and the neighbor that it trades with keeps its times, its four and its approval.
 13. A window that has met someone else's work in my file never writes over that file afterwards.
 14. When I quit after changing my plan, it's either in the file or printed.
+15. If mending leaves a player on court while out, no lineup within the limit is available at any second of that shift.
 
 ## Other rules
 - The limit is the one total that I enter, whoever is on court. For a player with an allowance I enter their class less that allowance, which is why a class may be 0.
@@ -59,8 +60,9 @@
 - The form opens with the player's absence, or else with the start of the cursor's shift. Emptying "Out from" clears the absence, whatever "Back at" holds, and changes no shift. Nor does shortening an absence put the player back in any shift.
 - Submitting an absence mends the plan, and one undo takes it all back. A message counts the shifts that were mended, and names any that weren't.
   1. A shift that has the player on court is split where the absence starts or ends inside it. Parts outside the absence keep their lineup and approval.
-  2. Each shift that has them on court while out takes its fallback for losing them, and is a draft. The earliest goes first, and ties go by the minutes as mended so far.
-  3. A shift with no fallback keeps its four, and loses its approval.
+  2. If one inside it has no fallback, it's split everywhere that another player's absence starts or ends inside it, provided that at least one part then has a fallback. From here on, and in the message, the parts are shifts of their own.
+  3. Each shift that has them on court while out takes its fallback for losing them, and is a draft. The earliest goes first, and ties go by the minutes as mended so far.
+  4. A shift with no fallback keeps its four, and loses its approval.
 - Offers and fallbacks take off anyone who's out but still on court.
 - A swap, even as a draft, or a paste that brings on someone who's out is refused, naming them. One that only leaves them on court is made. Approving a shift that holds one is refused, naming them.
 - Absences stay at their game times. If timing or removing a shift, or a new game length, leaves someone on court while out, that shift keeps its four and loses its approval. A message names each shift whose time changed and that holds such a player. Submitting the absence again mends it.

@@ -25,6 +25,27 @@ pub fn Absence.overlaps(self, start: Int, end: Int) -> Bool {
   @from_second < end and not (@back_at_second is some(back) and back <= start)
 }
 
+// Returns the times inside `start..end` at which any of the absences starts or ends, once each.
+pub fn edges_within(absences: [Absence], start: Int, end: Int) -> List<Int> {
+  claim has_edges(result, absences, start, end)
+
+  var edges = List<Int>()
+  for away in absences {
+    if start < away.from_second < end { edges.push_unique(away.from_second) }
+    if away.back_at_second is some(back) and start < back < end { edges.push_unique(back) }
+  }
+
+  edges
+}
+
+// All of those times are among these.
+pub spec fn has_edges(times: [Int], absences: [Absence], start: Int, end: Int) -> Bool {
+  every away in absences {
+    (if start < away.from_second < end { times.has(away.from_second) })
+      and (if away.back_at_second is some(back) and start < back < end { times.has(back) })
+  }
+}
+
 // Returns the absences that start before the game ends, without any return that's past its end.
 pub fn fitted(absences: [Absence], game_seconds: Int) -> List<Absence> {
   absences.filter(absence => absence.from_second < game_seconds).map(absence => {

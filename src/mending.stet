@@ -1,16 +1,18 @@
 // Takes a player out of the shifts that they can't play.
 import ./absence { Absence }
 import ./fallback
-import ./lineup { Lineup, is_legal, plays }
+import ./lineup { plays }
 import ./plan {
   Plan, has_same_setup, has_same_starts, is_absence_set, is_changed_only_during, is_out, start_of,
 }
+import ./splitting { has_no_lineup }
 
 // How many shifts took a fallback, and which had none.
 pub data Report { mended: Size = 0, unmended: List<Size> = [] }
 
 // Sets the absence, and gives each shift that holds the player during it its fallback for losing
-// them. Each fallback is found in the plan as it has been mended so far.
+// them. One that has none is split first, if that gives a part of it one. Each fallback is found in
+// the plan as it has been mended so far.
 pub fn mark_out(edit plan: Plan, away: Absence) -> Report {
   require away.player < plan.players.size, away.from_second >= 0
 
@@ -25,6 +27,9 @@ pub fn mark_out(edit plan: Plan, away: Absence) -> Report {
   }
 
   plan.set_absence(away)
+
+  // Whether a shift has a fallback doesn't depend on how others are mended, so this can go first.
+  splitting.split_for_fallbacks(edit plan, away)
   spec split = plan
   var report = Report {}
   for at in 0..plan.shifts.size {
@@ -62,18 +67,6 @@ pub spec fn is_marked_out(before: Plan, after: Plan, away: Absence) -> Bool {
           and has_no_lineup(after, start_of(after.shifts, at), start_of(after.shifts, at + 1))
       }
     }
-}
-
-// These four are within the limit, and none of them is out for any of the seconds in `start..end`.
-spec fn can_play(plan: Plan, four: Lineup, start: Int, end: Int) -> Bool {
-  is_legal(four, plan.players, plan.limit_half_points)
-    and every away in plan.absences { not (four.has(away.player) and away.meets(start, end)) }
-}
-
-spec fn has_no_lineup(plan: Plan, start: Int, end: Int) -> Bool {
-  every second in start..end {
-    every four: Lineup { not can_play(plan, four, second, second + 1) }
-  }
 }
 
 // The plans only differ in the lineups of drafts before `end` that held the player while out.

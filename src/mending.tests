@@ -58,6 +58,30 @@ fn by_second(plan: Plan) -> List<Size> {
   playing
 }
 
+// Says whether another player's absence starts or ends at this time.
+fn is_others_edge(plan: Plan, lost: Size, second: Int) -> Bool {
+  plan.absences.any(away => {
+    away.player != lost
+      and model.is_away(plan, away.player, second - 1) != model.is_away(plan, away.player, second)
+  })
+}
+
+// Where the shifts that have no fallback have to be split, in a plan that has the absence already.
+fn cuts_for_bench(plan: Plan, lost: Size) -> List<Int> {
+  var cuts = List<Int>()
+  for at, shift in plan.shifts {
+    seconds = List.filled_by(shift.seconds, passed => plan.start(at) + passed)
+    if shift.lineup.has(lost)
+        and model.is_out(plan, at, lost)
+        and model.fallback(plan, at, lost) is none
+        and seconds.any(second => model.has_lineup(plan, second)) {
+      cuts.append(seconds[1..].filter(second => is_others_edge(plan, lost, second)))
+    }
+  }
+
+  cuts
+}
+
 test "mending does just what the rules say, second by second" (
   sample: Sample,
   earlier: Injuries,
@@ -76,19 +100,27 @@ test "mending does just what the rules say, second by second" (
   report = mark_out(edit after, away)
   expect after.absences.filter(other => other.player == away.player) == [away]
 
-  // A new shift starts just where the absence starts or ends with the player on court.
+  // This gets the same shifts by hand, and then takes the model's fallbacks one at a time.
+  var so_far = copy before, expected = Report {}
+  so_far.set_absence(away)
+  cuts = cuts_for_bench(so_far, away.player)
+  for second in cuts {
+    at = by_second(so_far)[second]
+    so_far.split_shift(at)
+    so_far.resize_shift(at, second - so_far.start(at))
+  }
+
+  // A new shift starts just at those cuts, and where the absence starts or ends with the player on
+  // court.
   (old_shifts, new_shifts) = (by_second(before), by_second(after))
   expect new_shifts.size == 60
   for second in 1..60 {
     is_edge = away.from_second == second or away.back_at_second == second
     is_cut = is_edge and before.shifts[old_shifts[second]].lineup.has(away.player)
     expect (new_shifts[second] != new_shifts[second - 1])
-      == (is_cut or old_shifts[second] != old_shifts[second - 1])
+      == (is_cut or cuts.has(second) or old_shifts[second] != old_shifts[second - 1])
   }
 
-  // This has the same shifts, and takes the model's fallbacks one at a time.
-  var so_far = copy before, expected = Report {}
-  so_far.set_absence(away)
   for second, at in new_shifts {
     (was, now) = (before.shifts[old_shifts[second]], after.shifts[at])
     if not (was.lineup.has(away.player) and model.is_away(after, away.player, second)) {

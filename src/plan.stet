@@ -111,8 +111,26 @@ pub spec fn start_of(shifts: [Shift], at: Int) -> Int {
   if 0 <= at <= shifts.size { shifts[..at].sum(shift => shift.seconds) } else { 0 }
 }
 
+pub spec fn span_of(shifts: [Shift], at: Int) -> (Int, Int) {
+  (start_of(shifts, at), start_of(shifts, at + 1))
+}
+
 pub spec fn has_same_starts(shifts: [Shift], others: [Shift]) -> Bool {
   every at in 0..=shifts.size { start_of(shifts, at) == start_of(others, at) }
+}
+
+// The shift that's being played in this second.
+pub fn Plan.shift_at(self, second: Int) -> Size {
+  claim result < @shifts.size
+  claim start_of(@shifts, result) <= second < start_of(@shifts, result + 1)
+
+  var start = 0
+  for at, shift in @shifts {
+    if start <= second < start + shift.seconds { return at }
+    start += shift.seconds
+  }
+
+  panic("that second isn't in the game")
 }
 
 pub fn Plan.absence_of(self, player: Size) -> Absence? {
@@ -567,6 +585,23 @@ pub fn Plan.set_absence(edit self, away: Absence) {
   @shifts = absences_checked(@shifts, @absences)
 }
 
+// Splits the shifts that have the player on court at each of these times.
+pub fn Plan.split_shifts_at(edit self, player: Size, times: [Int]) {
+  claim has_same_setup(self, old self) and is_divided(old @shifts, @shifts)
+  claim every second in times { is_edge(@shifts, player, second) }
+
+  var parts = copy @shifts
+  for done, second in times {
+    invariant parts.sum(part => part.seconds) == @shifts.sum(shift => shift.seconds)
+    invariant is_divided(@shifts, parts)
+    invariant every earlier in times[..done] { is_edge(parts, player, earlier) }
+
+    parts = split_at(parts, player, second)
+  }
+
+  @shifts = parts
+}
+
 pub fn Plan.clear_absence(edit self, player: Size) {
   claim is_absence_set(old self, self, player, none) and @shifts == old @shifts
 
@@ -600,13 +635,13 @@ pub spec fn is_changed_only_during(before: [Shift], after: [Shift], away: Absenc
   }
 }
 
-spec fn is_within(parts: [Shift], at: Int, shifts: [Shift], from: Int) -> Bool {
+pub spec fn is_within(parts: [Shift], at: Int, shifts: [Shift], from: Int) -> Bool {
   start_of(shifts, from) <= start_of(parts, at)
     and start_of(parts, at + 1) <= start_of(shifts, from + 1)
 }
 
 // Each part lies within one of the shifts, and has its lineup and its approval.
-spec fn is_divided(shifts: [Shift], parts: [Shift]) -> Bool {
+pub spec fn is_divided(shifts: [Shift], parts: [Shift]) -> Bool {
   every at, part in parts {
     any from, whole in shifts {
       is_within(parts, at, shifts, from) and is_retimed(whole, part, part.seconds)
@@ -615,7 +650,7 @@ spec fn is_divided(shifts: [Shift], parts: [Shift]) -> Bool {
 }
 
 // No shift that has the player on court has this time inside it.
-spec fn is_edge(shifts: [Shift], player: Size, second: Int) -> Bool {
+pub spec fn is_edge(shifts: [Shift], player: Size, second: Int) -> Bool {
   every at, shift in shifts {
     not (shift.lineup.has(player) and start_of(shifts, at) < second < start_of(shifts, at + 1))
   }

@@ -1,0 +1,159 @@
+// Splits the shifts that have no fallback as a whole, but have one for part of their time.
+import ./absence { Absence, has_edges }
+import ./fallback
+import ./lineup { Lineup, is_legal, plays }
+import ./plan { Plan, Shift, has_same_setup, is_divided, is_edge, is_within, span_of, start_of }
+
+// Each such shift that holds the absent player is split wherever an absence starts or ends in it.
+pub fn split_for_fallbacks(edit plan: Plan, away: Absence) {
+  proved require plan.absences.has(away)
+  proved require every at in 0..plan.shifts.size {
+    (start, end) = span_of(plan.shifts, at)
+    if needs_mending(plan, at, away) { away.covers(start, end) }
+  }
+
+  claim has_same_setup(plan, old plan) and is_divided(old plan.shifts, plan.shifts)
+
+  // A shift that still has no fallback has none for any second of it.
+  claim every at in 0..plan.shifts.size {
+    (start, end) = span_of(plan.shifts, at)
+    if needs_mending(plan, at, away) and fallback.is_impossible(plan, at, away.player) {
+      has_no_lineup(plan, start, end)
+    }
+  }
+
+  var times = List<Int>(), start = 0
+  for at, shift in plan.shifts {
+    invariant start == start_of(plan.shifts, at)
+    invariant every earlier in 0..at { is_ready(plan, earlier, away, times) }
+
+    end = start + shift.seconds
+    edges = absence.edges_within(plan.absences, start, end)
+    if not edges.is_empty()
+        and plays(shift.lineup, away.player)
+        and away.overlaps(start, end)
+        and fallback.find(plan, at, away.player) is none {
+      var trial = copy plan
+      trial.split_shifts_at(away.player, edges)
+      proof parts_are_steady(plan, trial, at, away.player, edges)
+      if has_fallback_during(trial, start, end, away) { times.append(edges) }
+    }
+
+    start = end
+  }
+
+  plan.split_shifts_at(away.player, times)
+  proof parts_are_all_or_nothing(old plan, plan, away, times)
+}
+
+// Says whether any of the shifts that are played in `start..end` has a fallback.
+fn has_fallback_during(plan: Plan, start: Int, end: Int, away: Absence) -> Bool {
+  proved require plan.absences.has(away) and away.covers(start, end)
+  proved require is_steady(plan, start, end)
+
+  claim result or has_no_lineup(plan, start, end)
+
+  var second = start
+  while second < end {
+    invariant start <= second and has_no_lineup(plan, start, min(second, end))
+
+    at = plan.shift_at(second)
+    if fallback.find(plan, at, away.player) is not none { return true }
+    second = plan.start(at + 1)
+  }
+
+  false
+}
+
+// The shift has the player on court during this absence.
+spec fn needs_mending(plan: Plan, at: Int, away: Absence) -> Bool {
+  shift = plan.shifts.get(at) else return false
+  (start, end) = span_of(plan.shifts, at)
+  shift.lineup.has(away.player) and away.meets(start, end)
+}
+
+// These four are within the limit, and none of them is out for any of the seconds in `start..end`.
+spec fn can_play(plan: Plan, four: Lineup, start: Int, end: Int) -> Bool {
+  is_legal(four, plan.players, plan.limit_half_points)
+    and every away in plan.absences { not (four.has(away.player) and away.meets(start, end)) }
+}
+
+pub spec fn has_no_lineup(plan: Plan, start: Int, end: Int) -> Bool {
+  every second in start..end {
+    every four: Lineup { not can_play(plan, four, second, second + 1) }
+  }
+}
+
+// If any four can play one second of the shift, then some four can play all of it.
+spec fn is_all_or_nothing(plan: Plan, at: Int) -> Bool {
+  (start, end) = span_of(plan.shifts, at)
+  has_no_lineup(plan, start, end) or any four: Lineup { can_play(plan, four, start, end) }
+}
+
+// The shift needs no splitting, or else these times have all that it needs.
+spec fn is_ready(plan: Plan, at: Int, away: Absence, times: [Int]) -> Bool {
+  (start, end) = span_of(plan.shifts, at)
+  not needs_mending(plan, at, away)
+    or is_all_or_nothing(plan, at)
+    or has_edges(times, plan.absences, start, end)
+}
+
+// Nobody leaves or returns partway through a shift that's played in `start..end`.
+spec fn is_steady(plan: Plan, start: Int, end: Int) -> Bool {
+  every at in 0..plan.shifts.size {
+    (from, to) = span_of(plan.shifts, at)
+    if from < end and start < to {
+      every away in plan.absences {
+        if away.meets(from, to) { away.covers(from, to) }
+      }
+    }
+  }
+}
+
+proof fn parts_are_steady(plan: Plan, split: Plan, at: Size, player: Size, times: [Int]) {
+  spec start = start_of(plan.shifts, at)
+  spec end = start_of(plan.shifts, at + 1)
+
+  require at < plan.shifts.size and plan.shifts[at].lineup.has(player)
+  require has_same_setup(split, plan) and is_divided(plan.shifts, split.shifts)
+  require has_edges(times, plan.absences, start, end)
+  require every second in times { is_edge(split.shifts, player, second) }
+
+  claim is_steady(split, start, end)
+
+  prove every part in 0..split.shifts.size {
+    (from, to) = span_of(split.shifts, part)
+    if from < end and start < to {
+      start <= from and to <= end and split.shifts[part].lineup.has(player)
+    }
+  } by {
+    starts_rise(plan.shifts)
+  }
+}
+
+proof fn starts_rise(shifts: [Shift]) {
+  claim every later in 0..=shifts.size {
+    every at in 0..=later { start_of(shifts, at) <= start_of(shifts, later) }
+  }
+}
+
+proof fn parts_are_all_or_nothing(plan: Plan, split: Plan, away: Absence, times: [Int]) {
+  require has_same_setup(split, plan) and is_divided(plan.shifts, split.shifts)
+  require every second in times { is_edge(split.shifts, away.player, second) }
+  require every at in 0..plan.shifts.size { is_ready(plan, at, away, times) }
+
+  claim every part in 0..split.shifts.size {
+    if needs_mending(split, part, away) { is_all_or_nothing(split, part) }
+  }
+
+  // A part is all or nothing if its whole shift was, or else because it's steady.
+  prove every at in 0..plan.shifts.size {
+    every part in 0..split.shifts.size {
+      if is_within(split.shifts, part, plan.shifts, at) and needs_mending(plan, at, away) {
+        is_all_or_nothing(split, part)
+      }
+    }
+  } by {
+    if not is_all_or_nothing(plan, at) { parts_are_steady(plan, split, at, away.player, times) }
+  }
+}

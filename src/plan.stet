@@ -590,16 +590,7 @@ pub fn Plan.split_shifts_at(edit self, player: Size, times: [Int]) {
   claim has_same_setup(self, old self) and is_divided(old @shifts, @shifts)
   claim every second in times { is_edge(@shifts, player, second) }
 
-  var parts = copy @shifts
-  for done, second in times {
-    invariant parts.sum(part => part.seconds) == @shifts.sum(shift => shift.seconds)
-    invariant is_divided(@shifts, parts)
-    invariant every earlier in times[..done] { is_edge(parts, player, earlier) }
-
-    parts = split_at(parts, player, second)
-  }
-
-  @shifts = parts
+  for second in times { @shifts = split_at(@shifts, player, second) }
 }
 
 pub fn Plan.clear_absence(edit self, player: Size) {

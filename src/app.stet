@@ -6,7 +6,8 @@ import ./lineup { Lineup, is_legal, plays, swapped }
 import ./mending { Report, is_marked_out }
 import ./plan {
   Direction, Plan, Refusal, brings_on_absent, can_field, can_move, can_resize, is_absence_set,
-  is_approval_set, is_lineup_set, is_out, is_removed, is_resized, is_split, is_traded, place_after,
+  is_approval_set, is_lineup_set, is_out, is_rechecked, is_removed, is_resized, is_split, is_traded,
+  place_after,
 }
 import ./player { Player }
 import ./points
@@ -271,6 +272,19 @@ pub fn App.submit(edit self) {
       }
       else => true
     }
+  }
+
+  // Beyond that, a new limit or an edited player only withdraws the approvals that it puts over.
+  claim if old @dialog is some(:limit(_) | :edit_player(_)) {
+    @plan.absences == old @plan.absences
+      and is_rechecked(old @plan.shifts, @plan.shifts, @plan.players, @plan.limit_half_points)
+  }
+
+  // A new player changes no absence, and no shift unless they complete the first lineup.
+  claim if old @dialog is some(:add_player(_)) {
+    @plan.absences == old @plan.absences
+      and (@plan.shifts == old @plan.shifts
+        or (old @plan.players.size == 3 and @plan.players.size == 4))
   }
 
   claim if old @dialog is some(:absence(form)) {

@@ -545,7 +545,7 @@ pub fn Plan.set_limit(edit self, half_points: HalfPoints) {
 }
 
 // The shifts are the same, except that just those that are over the limit have lost their approval.
-spec fn is_rechecked(before: [Shift], after: [Shift], players: [Player], limit: Int) -> Bool {
+pub spec fn is_rechecked(before: [Shift], after: [Shift], players: [Player], limit: Int) -> Bool {
   after.size == before.size and every at, shift in before {
     after[at].seconds == shift.seconds
       and after[at].lineup == shift.lineup

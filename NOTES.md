@@ -1,7 +1,7 @@
 # Notes
 
 ## Open questions
-- What should happen when `<` or `>` moves an approved shift into the absence of one of its four? The ticket says that a shift takes its approval with it, and rule 9 says that this one can't be approved. For now the move is made, and that shift loses its approval, as it does when it's timed into an absence. The move could be refused instead.
+None.
 
 ## Rules that always hold
 1. No lineup that I've approved is over the limit, counted exactly in half points, even after I change the limit or a player's class.
@@ -32,7 +32,7 @@
 - Changing a shift's lineup makes it a draft. Changing its time or splitting it doesn't. An approval that was withdrawn doesn't come back when the limit goes up again.
 - A swap changes only the cursor's shift. A copied lineup is forgotten when a player is added or removed.
 - A shift trades time with the next one, or with the one before if it's the last. A removed shift's time goes to the one before, or to the next if it's the first.
-- A longer game stretches the last shift. A shorter one drops the shifts that no longer start in time, and says so.
+- A longer game stretches the last shift. A shorter one drops the shifts that no longer start in time without asking, and says so.
 - Offers list singles before pairs, and then the most points first.
 - Of the fallbacks that change the fewest players, the one with the most points wins, then the four with the fewest planned minutes, and then the order of the squad. A fallback covers that one shift, and treats everyone who isn't out for it as available.
 - The card includes shifts that aren't approved, marked OVER THE LIMIT, or else PLAYER OUT if they hold someone who's out, or else DRAFT.
@@ -44,7 +44,8 @@
 - Undo goes back as far as the start of this run of the program.
 - A file that isn't a valid plan is left alone, and so is one that someone else has changed since it was opened. A window that has found other contents there never saves again, whatever the file holds later.
 - While the plan can't be saved, the screen says so, even if the change is undone. Any other failure, a missing file included, is tried again every 2 seconds. If it still can't be saved at the end, the plan is printed and the exit code is 1.
-- There's no second file: a plan that can't be saved is only printed, and a file that was deleted while the board was open isn't made again.
+- A new plan's file may be private to the account that made it.
+- There's no second file or backup: a plan that can't be saved is only printed, and a file that was deleted while the board was open isn't made again.
 - The file is looked at when there's a change to save, and again at the end of a run that changed the plan, even if that was undone. If it's gone by then or holds anything else, it's left so, and the plan counts as one that can't be saved. That goes for Ctrl-C and a signal to stop as well, exit code included. A run that changed nothing ends quietly.
 
 ### Moving a shift
@@ -52,7 +53,7 @@
 - The cursor follows the shift and stays on its player. A held player is put down, and a copied lineup stays copied. A message gives the shift's new times.
 - Moving the first shift earlier, or the last one later, changes nothing, not even who's held. A message says why.
 - One undo takes a move back, with the cursor on the shift's old place. Trading two shifts that are alike in every way moves the cursor, but leaves nothing to undo.
-- Absences don't move with a shift. If either of the two now holds someone who's out, it keeps its four and loses its approval, and the message names it. Undo brings that approval back, but moving the shift back doesn't.
+- Absences don't move with a shift. A move into one is still made, so that a shift can pass through it. If either of the two now holds someone who's out, it keeps its four and loses its approval, and the message names it. Undo brings that approval back, but moving the shift back doesn't.
 
 ### Absences
 - A player has one absence at most. It starts before the game ends. Its return, if it has one, is after its start and no later than the game's end. With none, it lasts for the rest of the game.

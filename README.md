@@ -50,8 +50,11 @@ To start with your own squad, name a file that doesn't exist yet. Every change i
 
 While a dialog is open, only its own keys work, and Esc closes it.
 
+### When the plan can't be saved
+The screen says "Not saved", and the save is tried again every 2 seconds. But a window that has found other contents in its file, such as a second window's work, never writes that file again. If you've changed the plan and it isn't in the file at the end, it's printed, and the exit code is 1. That includes a file that was deleted or replaced after the last save. To keep the printed plan, copy it into a new file.
+
 ### When a player is out
-Press `o` on their row, and type "Out from" and "Back at" in game time, with Enter after each. Leave "Back at" empty for the rest of the game, or empty "Out from" (Ctrl-U) to clear the absence. Each shift that has them on court in that time takes its fallback, and is a draft for you to approve. One `u` takes it all back.
+Press `o` on their row, and type "Out from" and "Back at" in game time, with Enter after each. Leave "Back at" empty for the rest of the game, or empty "Out from" (Ctrl-U) to clear the absence. Each shift that has them on court in that time takes its fallback, and is a draft for you to approve. A shift with no fallback is first split where other absences start or end, if that gives a part of it one. One `u` takes it all back.
 
 An absence stays at its game time. A shift that you time or move into the absence of one of its four loses its approval, and a message says so.
 
@@ -77,9 +80,9 @@ Each proof is about a call that returns. None says that the program can't panic.
 **Absences**
 - No approved lineup holds a player who's out for that shift, whatever is changed later. Nor does an offer or a fallback.
 - A player has one absence at most. It's accepted just when it starts in the game, and any return is after that and no later than the game's end. Clearing one changes no shift.
-- Marking a player out changes no lineup or approval outside their absence, or in a shift where they weren't on court, and approves nothing. Afterwards they're only on court while out in drafts that have no fallback.
+- Marking a player out changes no lineup or approval outside their absence, or in a shift where they weren't on court, and approves nothing. Afterwards they're only on court while out in drafts for which no lineup within the limit is available, not even for one second.
 - A new game length keeps just the absences that start in time, and turns a return past its end into the rest of the game. Removing a player removes just their absence.
-- That each mended shift takes the very fallback that NOTES.md says, that one with none keeps its four, and that no other shift is split, are only tested. So are the counts and names in the messages, and the marks on the board.
+- That each mended shift takes the very fallback that NOTES.md says, that one with none keeps its four, and that no more shifts are split than it says, are only tested. So are the counts and names in the messages, and the marks on the board.
 
 **The board's actions**
 - A swap, a chosen offer, a paste, an approval, a split, a removal, a move and a step of time act on the cursor's shift. A swap or a paste that brings on someone who's out changes nothing. Any other swap is made if it fits, and otherwise opens the offers for that move. Submitting a dialog never approves a lineup.
@@ -88,7 +91,8 @@ Each proof is about a call that returns. None says that the program can't panic.
 - The limit, the game's length and a shift's length are set to what you enter, unless that's refused. No other dialog changes the limit or the game's length.
 - A player's form sets the shirt, name and class that you enter, and changes nobody else's. A valid one is only refused for a shirt that's taken.
 - The absence form sets or clears the absence of the cursor's player as you enter it, or else changes nothing.
-- What a new limit, a new game length or a change to the squad does to shifts and absences is proved of the plan's own code, as above. It isn't proved that the screens change nothing more, such as withdrawing another approval or clearing an absence.
+- Submitting the limit's dialog or a player's form changes no absence, lineup or time, and withdraws just the approvals that it puts over. The exception is adding the fourth player, which drafts the first shifts. That opening, typing in and canceling those dialogs changes nothing is only tested.
+- What a new game length or removing a player does to shifts and absences is proved of the plan's own code, as above. It isn't proved that the screens change nothing more.
 - Which key runs which action, which four `c` copies or `d` drafts, and reading the points and times that you type, are only tested.
 
 **Minutes, rest and time together**
@@ -112,6 +116,8 @@ Each proof is about a call that returns. None says that the program can't panic.
 - Opening a file gives the plan that was read from it, or a new one if it's missing. The reading itself is only tested, here and for `--card`. That includes refusing a file that isn't a plan, so that it's never saved over.
 - Only a save writes to a file, and it only asks to replace what this run read there or tried to write. Checking that the file still holds that, and writing it, are left to the standard library.
 - A save only succeeds if the plan was already saved or the write worked. After one that fails, no plan counts as saved.
+- Once a save has read someone else's work in the file, no later save of that run asks to write. Nor does one after the standard library has reported a change, unless the file then turned out to be missing. That other failures are tried again is only tested.
+- However the board ends, its last check of the file passes, or else something is printed and the exit code is 1. For a run that has changed its plan, that check only passes if it reads that very plan from the file. That the plan which is checked and printed is the one on the screen is only tested, as is the quiet end of a run that changed nothing.
 
 ## What's checked as it runs
 - That a lineup's four all differ is checked whenever one is made.
@@ -120,4 +126,4 @@ Each proof is about a call that returns. None says that the program can't panic.
 ## What's only tested
 Besides the parts named above: that no offer is listed twice, the messages, that a saved plan reads back the same, and that every change is saved.
 
-On generated plans, the tests compare offers, fallbacks and mending with a plain model, time each player second by second, follow the card and the offers as a coach would, and press random keys. They also check the printed card for squads of up to 100, move a shift in the largest plan, and save with a failing disk, through crashes and power losses, and with two copies running.
+On generated plans, the tests compare offers, fallbacks and mending with a plain model, time each player second by second, follow the card and the offers as a coach would, and press random keys. They also check the printed card for squads of up to 100, move a shift in the largest plan, mend one around 99 absences, and save with a failing disk, through crashes and power losses, with two copies running, and while the file is deleted or replaced.

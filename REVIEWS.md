@@ -1,4 +1,5 @@
 # Reviews
+The owner has settled all of the questions below, and NOTES.md has the rules as they now stand.
 
 ## 2027-01-09, at 54a4092
 **No bug found.**

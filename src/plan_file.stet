@@ -18,6 +18,9 @@ pub type PlanFile {
   // alone even if it goes back to what it held.
   own_versions: List<List<u8>?>,
 }
+  claim every method {
+    if (old @own_versions).is_empty() { @own_versions.is_empty() }
+  }
 
 // A missing file is a new plan, and isn't created until that changes.
 pub fn open(path: Path) -> (PlanFile, Plan) {
@@ -73,7 +76,6 @@ pub fn PlanFile.save(edit self, plan: Plan) {
   }
 
   // Once it has met someone else's work, nothing that the file may hold can be replaced again.
-  claim if (old @own_versions).is_empty() { @own_versions.is_empty() }
   claim every file_changes.snapshot(_, _) returned seen {
     seen.bytes is none or (old @own_versions).has(seen.bytes) or @own_versions.is_empty()
   }

@@ -1,23 +1,8 @@
 // Taking players out of the example plan, by the keys that a coach would press.
 import ./app { App }
 import ./card
-import ./driver { Driver, escape, shows }
+import ./driver { Driver, escape, go, mark, shows, squeezed }
 import ./samples { example, plan_with }
-
-const clear = "\x15"
-
-// The keys that put the cursor on this row of this shift. Both count from 1, as on the screen.
-fn go(shift: Int, row: Int) -> Text {
-  "h".repeat(12) + "k".repeat(8) + "l".repeat(shift - 1) + "j".repeat(row - 1)
-}
-
-fn mark(row: Int, from: Str, back: Str = "") -> Text {
-  "{go(1, row)}o{clear}{from}\r{clear}{back}\r"
-}
-
-fn names(state: App, shift: Int) -> Text {
-  state.plan.shifts[shift - 1].lineup.map(player => state.plan.players[player].name).join(" ")
-}
 
 fn out_lines(state: App) -> List<Text> { copy card.section(state.plan, 0)[2..] }
 
@@ -68,12 +53,11 @@ test "a substitute who's out is in no fallback or offer, and can't be swapped or
 test "a shift that can't be mended is named, and has no fallbacks" {
   var coach = Driver(example())
   _ = coach.press(mark(4, "24:00") + mark(8, "24:00"))
-  expect names(coach.state, 6) == "Ben Carmen Farah Gus"
-    and names(coach.state, 7) == names(coach.state, 6)
+  expect coach.names(6) == "Ben Carmen Farah Gus" and coach.names(7) == coach.names(6)
   expect coach.press(mark(7, "28:00"))
     .contains("Mended 0 shifts. Couldn't mend shift 7: no fallback.")
   screen = coach.press(go(7, 1))
-  expect names(coach.state, 7) == "Ben Carmen Farah Gus"
+  expect coach.names(7) == "Ben Carmen Farah Gus"
   expect screen.contains("PLAYER OUT") and screen.count("NO FALLBACK") == 4
   expect out_lines(coach.state)
     == ["Out: #12 Dev from 24:00", "Out: #21 Gus from 28:00", "Out: #2 Hana from 24:00"]
@@ -90,9 +74,9 @@ test "a shift with no fallback is mended from when the bench is back, and one un
     .contains("Mended 1 shift. Couldn't mend shift 5: no fallback.")
   expect coach.state.plan.shifts.size == 8
   expect shows(coach.press(go(5, 1)), "Shift 5 16:00-17:00 8.0 of 8.0 PLAYER OUT")
-  expect names(coach.state, 5) == "Amara Ben Carmen Dev"
+  expect coach.names(5) == "Amara Ben Carmen Dev"
   expect shows(coach.press("l"), "Shift 6 17:00-24:00 8.0 of 8.0 DRAFT")
-  expect names(coach.state, 6) == "Ben Carmen Eli Hana"
+  expect coach.names(6) == "Ben Carmen Eli Hana"
 
   _ = coach.press("u")
   expect coach.state.plan == before and before.shifts == example().shifts
@@ -103,17 +87,17 @@ test "a shift with no fallback in its middle is mended on both sides" {
   var coach = Driver(example())
   expect coach.press(light_bench_out("18:00", "19:00") + mark(4, "16:00", "24:00"))
     .contains("Mended 2 shifts. Couldn't mend shift 6: no fallback.")
-  expect coach.state.plan.shifts.size == 9 and names(coach.state, 6) == "Amara Ben Carmen Dev"
+  expect coach.state.plan.shifts.size == 9 and coach.names(6) == "Amara Ben Carmen Dev"
   (shift, times) = each((5, "16:00-18:00"), (7, "19:00-24:00"))
   expect shows(coach.press(go(shift, 1)), "Shift {shift} {times} 8.0 of 8.0 DRAFT")
-  expect names(coach.state, shift) == "Ben Carmen Eli Hana"
+  expect coach.names(shift) == "Ben Carmen Eli Hana"
 }
 
 test "a shift that has a fallback isn't split at another player's absence" {
   var coach = Driver(example())
   _ = coach.press(mark(7, "16:00", "17:00") + mark(4, "16:00", "24:00"))
   expect shows(coach.press(go(5, 1)), "Shift 5 16:00-24:00 8.0 of 8.0 DRAFT")
-  expect coach.state.plan.shifts.size == 7 and names(coach.state, 5) == "Ben Carmen Eli Hana"
+  expect coach.state.plan.shifts.size == 7 and coach.names(5) == "Ben Carmen Eli Hana"
 }
 
 test "a shift is left whole if no part of it would have a fallback" {
@@ -126,7 +110,7 @@ test "a shift is left whole if no part of it would have a fallback" {
 
 test "every shift that can't be mended is named, even on a narrow screen" {
   var coach = Driver(plan_with([4, 4, 4, 4]), size: (40, 24))
-  words = coach.press("sssslllllsss" + mark(1, "0")).words().list().join(" ")
+  words = squeezed(coach.press("sssslllllsss" + mark(1, "0")))
   expect words.contains("Couldn't mend shifts 1, 2, 3, 4, 5, 6, 7, 8, 9, 10, 11: no fallback.")
 }
 
@@ -152,14 +136,14 @@ test "a shift that's timed into an absence can't be approved until that's submit
     .contains("Shift 2 has #4 Eli on court while out, so it isn't approved.")
   screen = coach.press("la")
   expect shows(screen, "Shift 2 3:30-8:00 8.0 of 8.0 PLAYER OUT")
-  expect names(coach.state, 2) == "Eli Farah Gus Hana"
+  expect coach.names(2) == "Eli Farah Gus Hana"
   expect screen.contains("#4 Eli is out for this shift.")
   expect shows(screen, "Lose #15 Farah -> on #3 Amara, #9 Carmen; also off #4 Eli (8.0)")
 
   expect shows(coach.press("o\r\r"), "Shift 2 3:30-4:00 7.0 of 8.0 DRAFT")
   expect shows(coach.press("l"), "Shift 3 4:00-8:00 8.0 of 8.0 DRAFT")
-  expect names(coach.state, 2) == "Carmen Farah Gus Hana"
-  expect names(coach.state, 3) == "Eli Farah Gus Hana"
+  expect coach.names(2) == "Carmen Farah Gus Hana"
+  expect coach.names(3) == "Eli Farah Gus Hana"
 }
 
 test "each way to move a shift into an absence says so, and a change elsewhere doesn't" {
@@ -178,12 +162,10 @@ test "a shift that's moved into an absence loses its approval, whichever of the 
   _ = coach.press(mark(5, "0:00", "4:00"))
   before = copy coach.state.plan
   screen = coach.press(keys)
-  expect screen.words()
-    .list()
-    .join(" ")
+  expect squeezed(screen)
     .contains("Moved to {times}. Shift 1 has #4 Eli on court while out, so it isn't approved.")
   expect shows(screen, "OUT! OK OK OK OK draft draft")
-  expect names(coach.state, 1) == "Eli Farah Gus Hana"
+  expect coach.names(1) == "Eli Farah Gus Hana"
   expect coach.state.plan.absences == before.absences
 
   // Moving it back doesn't approve it, but undo does.
@@ -195,7 +177,7 @@ test "a shift that's moved into an absence loses its approval, whichever of the 
 test "a move names both shifts if both hold someone who's out, though no start has changed" {
   var coach = Driver(example())
   _ = coach.press(go(6, 1) + "a" + mark(1, "24:00", "28:00") + mark(5, "28:00") + go(7, 1) + "a")
-  words = coach.press("<").words().list().join(" ")
+  words = squeezed(coach.press("<"))
   expect words.contains("Moved to 24:00-28:00. Shift 6 has #3 Amara on court while out")
   expect words.contains("Shift 7 has #4 Eli on court while out, so it isn't approved.")
   expect words.contains("OK OK OK OK OK OUT! OUT!")

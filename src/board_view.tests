@@ -1,5 +1,5 @@
 import ./absence { Absence }
-import ./driver { Driver, down, escape, right, shows }
+import ./driver { Driver, clear, down, escape, move_by, right, shows, squeezed }
 import ./model
 import ./samples { Injuries, Sample, club, plan_with }
 
@@ -26,7 +26,7 @@ test "a shift is approved and withdrawn, unless it's over the limit" {
 test "the coach is told which approvals a lower limit has withdrawn" {
   var coach = Driver(club())
   expect coach.press("allaL7.25\r").contains("Points go in halves")
-  expect coach.press("\x157\r").contains("No longer approved: shifts 1, 3.")
+  expect coach.press("{clear}7\r").contains("No longer approved: shifts 1, 3.")
 }
 
 test "a long squad scrolls, and the cursor stops at the edges" {
@@ -83,7 +83,7 @@ test "shifts are split, timed and removed" {
   expect shows(coach.press("s"), "Starts 0:00 4:00 8:00 16:00 24:00")
   expect shows(coach.press("++-"), "Starts 0:00 4:30 8:00 16:00 24:00")
   expect coach.press("t8\r").contains("no time for shift 2")
-  expect shows(coach.press("\x152:40\r"), "Starts 0:00 2:40 8:00 16:00 24:00")
+  expect shows(coach.press("{clear}2:40\r"), "Starts 0:00 2:40 8:00 16:00 24:00")
   expect shows(coach.press("llllx"), "Shift 4 16:00-32:00")
 }
 
@@ -91,7 +91,7 @@ test "a shorter game says what it dropped" {
   var coach = Driver(club())
   expect coach.press("lllG{each("0", "1000", "20:30", "long")}\r")
     .contains("1 to 999 whole minutes")
-  screen = coach.press("\x1512\r")
+  screen = coach.press("{clear}12\r")
   expect screen.contains("Dropped 2 shifts") and shows(screen, "Shift 2 8:00-12:00")
 }
 
@@ -113,7 +113,7 @@ test "twelve players and the fallbacks for the cursor's shift fit on a standard 
 test "the longest fallback is shown whole on a narrow screen too" {
   var coach =
     Driver(plan_with([1, 5, 5, 5, 7, 7, 7, 7, 7, 4, 4, 4, 4]), size: (each(80, 60, 36), 24))
-  words = coach.press("").words().list().join(" ")
+  words = squeezed(coach.press(""))
   expect words.contains("-> on #10, #11, #12, #13; also off #2, #3, #4 (8.0)")
   expect words.contains("Lose #4 ")
 }
@@ -162,7 +162,7 @@ test "each key acts on the cursor's shift, wherever that is" (sample: Sample, sh
 fn expect_board_shows(plan: Plan, at: Size, row: Size) {
   four = plan.shifts[at].lineup
   var coach = Driver(plan, size: (60, 18))
-  screen = coach.press("l".repeat(at) + "j".repeat(row))
+  screen = coach.press(move_by(at, row))
 
   member = plan.players[row]
   line = screen.lines().first_where(each => each.contains("[")) else panic("there's no cursor")
@@ -174,14 +174,14 @@ fn expect_board_shows(plan: Plan, at: Size, row: Size) {
     " {if last.is_on_court { "on" } else { "off" }} {clock.text(last.seconds)}"
   })
 
-  expect line.words().list().join(" ").ends_with(" {played}{spell else ""}")
+  expect squeezed(line).ends_with(" {played}{spell else ""}")
 
   expect screen.contains(wording.shift_heading(plan, at))
   for fallback in card.fallback_lines(plan, at, 60) {
     if fallback.char_count() <= 60 {
       expect screen.contains(fallback)
     } else {
-      expect screen.words().list().join(" ").contains(fallback.words().list().join(" "))
+      expect squeezed(screen).contains(squeezed(fallback))
     }
   }
 }

@@ -1,4 +1,5 @@
 import ./absence { Absence }
+import ./driver { squeezed }
 import ./model
 import ./player { Player }
 import ./samples { Injuries, Sample, club, plan_with }
@@ -113,7 +114,7 @@ test "the card counts the approved shifts, and has everyone's minutes" (
   }
 
   rows.push("Total 4:00")
-  expect section(plan, plan.shifts.size + 1).map(line => line.words().list().join(" ")) == rows
+  expect section(plan, plan.shifts.size + 1).map(line => squeezed(line)) == rows
 }
 
 test "the card lists absences in the order of the squad, and marks the shifts that hold one" {

@@ -1,6 +1,6 @@
 import extra/term_ui as ui
 import ./absence { Absence }
-import ./driver { Driver, down, shows }
+import ./driver { Driver, down, move_by, shows }
 import ./model
 import ./player { Player }
 import ./samples { Sample, club }
@@ -50,7 +50,7 @@ fn with_long_labels(take plan: Plan) -> Plan {
 // did.
 fn expect_offer_is_as_shown(plan: Plan, at: Size, player: Size, choice: Size, columns: Int) {
   var coach = Driver(plan, size: (columns, 30))
-  offers = shown_offers(coach.press("l".repeat(at) + "j".repeat(player) + "\r"))
+  offers = shown_offers(coach.press(move_by(at, player) + "\r"))
   from = plan.shifts[at].lineup
   expect offers.is_empty() == not model.legal_lineups(plan, at).any(group => {
     model.changed(from, group) <= 2 and group.has(player) != from.has(player)

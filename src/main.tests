@@ -4,7 +4,7 @@ import extra/tui
 import server/scenarios {
   HostProcess, becomes_true, main_host, read_file, run_command, start_command, write_file,
 }
-import ./driver { Driver }
+import ./driver { Driver, mark }
 import ./plan { Plan }
 import ./samples { club, example }
 
@@ -65,7 +65,7 @@ test "an absence is saved, printed and cleared" with scenarios {
   scenarios.run(main, autostart: false, () => {
     write_file("plan.json", plan_file.encode(example()))
     first = start()
-    press(first, "jo\x1518\r20\r", "Mended 1 shift.")
+    press(first, mark(2, "18", "20"), "Mended 1 shift.")
     first.type_text("q")
     expect first.wait_for_exit(1s) == 0
     expect run_command("plan.json --card").stdout
@@ -73,7 +73,7 @@ test "an absence is saved, printed and cleared" with scenarios {
 
     mended = saved_plan().shifts
     second = start()
-    second.type_text("jo\x15\r\rq")
+    second.type_text(mark(2, "", "20") + "q")
     expect second.wait_for_exit(1s) == 0
     expect not run_command("plan.json --card").stdout.contains("Out:")
     expect mended.size == 9 and saved_plan().shifts == mended

@@ -1,12 +1,12 @@
 import ./clock
 import ./model
-import ./samples { Injuries, Injury, Sample, example, plan_with }
+import ./samples { Injuries, Injury, Sample, approve_where, example, names, plan_with }
 import ./workload
 
 // Such as "8:00 Amara Ben Gus Hana, approved".
 fn summary(plan: Plan, at: Size) -> Text {
-  names = plan.shifts[at].lineup.map(player => plan.players[player].name).join(" ")
-  "{clock.text(plan.start(at))} {names}, {if plan.shifts[at].is_approved { "approved" } else { "draft" }}"
+  status = if plan.shifts[at].is_approved { "approved" } else { "draft" }
+  "{clock.text(plan.start(at))} {names(plan, at)}, {status}"
 }
 
 test "losing Amara from 10:00 splits one shift, and mends three" {
@@ -88,13 +88,7 @@ test "mending does just what the rules say, second by second" (
   injury: Injury,
 ) {
   var before = sample.plan_after(earlier)
-  for at in 0..before.shifts.size {
-    // Those that are refused stay drafts.
-    if at % 3 != 2 {
-      before.approve(at) catch _ {}
-    }
-  }
-
+  approve_where(edit before, at => at % 3 != 2)
   away = injury.absence(before)
   var after = copy before
   report = mark_out(edit after, away)

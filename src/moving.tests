@@ -1,12 +1,6 @@
 // Moving the shifts of the example plan, by the keys that a coach would press.
-import ./app { App }
 import ./driver { Driver, escape, shows }
 import ./samples { example }
-
-// Shifts count from 1, as on the screen.
-fn names(state: App, shift: Int) -> Text {
-  state.plan.shifts[shift - 1].lineup.map(player => state.plan.players[player].name).join(" ")
-}
 
 test "> moves a shift later, and the cursor follows it on the same player" {
   var coach = Driver(example())
@@ -15,8 +9,8 @@ test "> moves a shift later, and the cursor follows it on the same player" {
   expect screen.contains("Moved to 3:00-8:00.") and coach.state.player == 2
   expect shows(screen, "Shift 2 3:00-8:00 8.0 of 8.0 approved")
   expect shows(coach.press("h"), "Shift 1 0:00-3:00 8.0 of 8.0 approved")
-  expect names(coach.state, 1) == "Eli Farah Gus Hana"
-  expect names(coach.state, 2) == "Amara Ben Carmen Dev"
+  expect coach.names(1) == "Eli Farah Gus Hana"
+  expect coach.names(2) == "Amara Ben Carmen Dev"
   expect shows(coach.press("2"), "3 Amara 3.5 22:00 10:00")
 }
 
@@ -25,8 +19,8 @@ test "< moves a shift earlier, and undo puts it and the cursor back" {
   expect shows(coach.press("2"), "9 Carmen 2.0 16:00 11:00")
   expect shows(coach.press("1lllll<"), "Shift 5 16:00-20:00 8.0 of 8.0 DRAFT")
   expect shows(coach.press("l"), "Shift 6 20:00-28:00 8.0 of 8.0 approved")
-  expect names(coach.state, 5) == "Eli Farah Gus Hana"
-  expect names(coach.state, 6) == "Amara Ben Carmen Dev"
+  expect coach.names(5) == "Eli Farah Gus Hana"
+  expect coach.names(6) == "Amara Ben Carmen Dev"
   expect coach.press("3").contains("Shifts approved: 5 of 7")
   expect shows(coach.press("2"), "9 Carmen 2.0 16:00 8:00")
   expect shows(coach.press("1hhu"), "Shift 6 24:00-28:00") and coach.state.plan == example()
@@ -37,7 +31,7 @@ test "a shift can be moved to the end of the game and back, but no further" {
   screen = coach.press(">>>>>>")
   expect shows(screen, "Starts 0:00 3:00 8:00 11:00 19:00 23:00 27:00")
   expect shows(screen, "OK OK OK OK draft draft OK")
-  expect names(coach.state, 7) == "Amara Ben Carmen Dev"
+  expect coach.names(7) == "Amara Ben Carmen Dev"
 
   moved = copy coach.state.plan
   expect coach.press(">").contains("This is the last shift, so it can't move later.")
@@ -64,7 +58,7 @@ test "shifts that are alike aren't joined, and trading them leaves nothing to un
 test "a draft that's over the limit can be moved, and is still marked" {
   var coach = Driver(example())
   expect shows(coach.press("jjj j d>"), "Shift 2 3:00-8:00 10.5 of 8.0 OVER THE LIMIT")
-  expect names(coach.state, 2) == "Amara Ben Carmen Eli"
+  expect coach.names(2) == "Amara Ben Carmen Eli"
   expect shows(coach.press("h"), "Shift 1 0:00-3:00 8.0 of 8.0 approved")
 }
 
@@ -72,7 +66,7 @@ test "a move puts down the held player, and keeps the copied lineup" {
   var coach = Driver(example())
   expect coach.press("c ").contains("held") and not coach.press(">").contains("held")
   expect shows(coach.press("lv"), "Shift 3 8:00-13:00 8.0 of 8.0 DRAFT")
-  expect names(coach.state, 3) == "Amara Ben Carmen Dev"
+  expect coach.names(3) == "Amara Ben Carmen Dev"
 }
 
 test "neither key moves a shift on another screen, or while a dialog is open" {

@@ -1,5 +1,5 @@
 import ./model
-import ./samples { Injuries, Sample, club, plan_with }
+import ./samples { Injuries, Sample, approve_where, club, names, plan_with }
 
 fn Plan.approvals(self) -> List<Bool> { @shifts.map(shift => shift.is_approved) }
 
@@ -98,7 +98,7 @@ test "removing a player leaves the same people in each shift" {
   plan.approve(1)
   expect plan.remove_player(6) fails :still_plays(1)
   plan.remove_player(4)
-  expect plan.shifts[1].lineup.map(player => plan.players[player].name) == ["Bo", "Cy", "Di", "Gus"]
+  expect names(plan, 1) == "Bo Cy Di Gus"
   expect plan.shifts[1].is_approved
 }
 
@@ -202,13 +202,7 @@ test "a move trades two stretches of the game, and only an absence withdraws an 
   drafts: u32,  // a bit for each shift, of which absences can make 18
 ) {
   var before = sample.plan_after(injuries)
-  for at in 0..before.shifts.size {
-    // Some can't be approved.
-    if (drafts >> at) & 1 == 0 {
-      before.approve(at) catch _ {}
-    }
-  }
-
+  approve_where(edit before, at => (drafts >> at) & 1 == 0)
   courts = model.timeline(before)
   for at in 1..before.shifts.size {
     var after = copy before

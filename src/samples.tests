@@ -1,4 +1,4 @@
-// Plans for tests to start from.
+// Plans for tests to start from, and helpers for any plan.
 import ./absence { Absence }
 import ./lineup { Lineup }
 import ./plan { Plan }
@@ -6,7 +6,7 @@ import ./plan_file
 import ./player { Player }
 import ./points { HalfPoints }
 
-const names: List<Text> = [
+const first_names: List<Text> = [
   "Ann", "Bo", "Cy", "Di", "Ed", "Flo", "Gus", "Hal", "Ivy", "Jo", "Kit", "Lou",
 ]
 
@@ -14,7 +14,7 @@ const names: List<Text> = [
 pub fn plan_with(classes: [HalfPoints]) -> Plan {
   var plan = Plan.new()
   for at, half_points in classes {
-    plan.add_player(Player { shirt: at + 1, name: names[at % names.size], half_points })
+    plan.add_player(Player { shirt: at + 1, name: first_names[at % first_names.size], half_points })
   }
 
   plan
@@ -26,9 +26,23 @@ pub fn club() -> Plan { plan_with([7, 4, 4, 1, 6, 5, 3, 2]) }
 
 const example_file: [u8] = embed "../example.json"
 
-// The plan in README.md, where the ticket's cases start. Its squad is Amara, Ben, Carmen, Dev, Eli,
-// Farah, Gus and Hana, with the club's classes.
+// The plan that README.md shows. Its squad is Amara, Ben, Carmen, Dev, Eli, Farah, Gus and Hana,
+// with the club's classes.
 pub fn example() -> Plan { plan_file.decode(example_file) }
+
+// Who plays a shift, such as "Amara Ben Carmen Dev".
+pub fn names(plan: Plan, at: Size) -> Text {
+  plan.shifts[at].lineup.map(player => plan.players[player].name).join(" ")
+}
+
+// Tries to approve each of the chosen shifts. Those that are refused stay drafts.
+pub fn approve_where(edit plan: Plan, is_chosen: fn(Size) -> Bool) {
+  for at in 0..plan.shifts.size {
+    if is_chosen(at) {
+      plan.approve(at) catch _ {}
+    }
+  }
+}
 
 // Generated squads have real classes, so that the limit often matters.
 pub type Class = Int where 0 <= it <= 7

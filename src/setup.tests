@@ -1,13 +1,11 @@
 // The limit's dialog and a player's form change what they're asked to, and nothing else.
 import ./app { App }
 import ./card
-import ./driver { Driver, escape }
+import ./driver { Driver, clear, escape, mark, move_by }
 import ./model
 import ./plan { Shift }
 import ./player { Player }
-import ./samples { Class, Injuries, Limit, Sample, example }
-
-const clear = "\x15"
+import ./samples { Class, Injuries, Limit, Sample, approve_where, example }
 
 test "a higher limit changes nothing else" {
   var coach = Driver(example())
@@ -20,7 +18,7 @@ test "a higher limit changes nothing else" {
 
 test "a player who's renamed keeps their absence" {
   var coach = Driver(example())
-  _ = coach.press("jjjjo{clear}0:00\r5:00\r2\r\r{clear}Elias\r\r")
+  _ = coach.press(mark(5, "0:00", "5:00") + "2\r\r{clear}Elias\r\r")
   expect card.text(coach.state.plan)
     .contains("Shifts approved: 5 of 7\nOut: #4 Elias from 0:00, back at 5:00\n")
 }
@@ -30,17 +28,9 @@ data Scene { sample: Sample, injuries: Injuries, shift: u8, player: u8 }
 
 fn Scene.driver(self) -> Driver {
   var plan = @sample.plan_after(@injuries)
-  for at in 0..plan.shifts.size {
-    // Those that are refused stay drafts.
-    if at % 3 != 2 {
-      plan.approve(at) catch _ {}
-    }
-  }
-
+  approve_where(edit plan, at => at % 3 != 2)
   var coach = Driver(plan)
-  _ = coach.press(
-    "c" + "l".repeat(@shift % plan.shifts.size) + "j".repeat(@player % plan.players.size)
-  )
+  _ = coach.press("c" + move_by(@shift % plan.shifts.size, @player % plan.players.size))
   coach
 }
 

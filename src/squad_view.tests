@@ -1,4 +1,4 @@
-import ./driver { Driver, escape, shows }
+import ./driver { Driver, clear, escape, shows }
 import ./plan { Plan }
 import ./samples { Sample, club }
 
@@ -42,7 +42,7 @@ test "the teammates who share the most time come first" {
 
 test "a player is reclassified, and the coach is told what that withdrew" {
   var coach = Driver(club())
-  screen = coach.press("a2jjj\r\r\r\x151\r")
+  screen = coach.press("a2jjj\r\r\r{clear}1\r")
   expect shows(screen, "4 Di 1.0") and screen.contains("No longer approved: shift 1.")
 }
 

@@ -1,5 +1,5 @@
 import extra/term_ui as ui
-import ./driver { Driver, escape, shows }
+import ./driver { Driver, clear, down, escape, right, shows }
 import ./model
 import ./plan { Plan }
 import ./plan_file
@@ -35,14 +35,30 @@ test "the title bar drops the program's name before it cuts anything else" {
   expect bar.starts_with("Four on Court") == (columns >= whole_width) and not bar.contains("…")
 }
 
-// Whole forms are here too, since random keys seldom fill one in.
-const inputs: List<Text> = [
+const keystrokes: List<Text> = [
   "1", "1", "2", "3", "j", "j", "jjj", "k", "l", "l", "h", " ", " ", " jjjj ", "\r", "\r", "d", "a",
-  "a", "c", "v", "s", "x", "+", "-", "u", "u", "?", "\x1b", "\x1b[B", "\t", "t0:01\r", "t3\r",
-  "L7\r", "L9.5\r", "G1\r", "G40\r", "2n20\rMo\r0.5\r", "2n21\r李娜\r3.5\r", "2\r\r\r\x153\r",
-  "2jjjjjjjx", "o", "o\r\r", "o\r\r", "o\x150:04\r\x150:20\r", "o\x155\r\x1512\r", "o\x15\r\r",
-  "<", ">", ">",
+  "a", "c", "v", "s", "x", "+", "-", "u", "u", "?", "\t", "2jjjjjjjx", "o", "<", ">", ">",
 ]
+
+// These are typed whole, since random keys seldom fill a form in.
+const filled_forms: List<Text> = [
+  "t0:01\r",
+  "t3\r",
+  "L7\r",
+  "L9.5\r",
+  "G1\r",
+  "G40\r",
+  "2n20\rMo\r0.5\r",
+  "2n21\r李娜\r3.5\r",
+  "2\r\r\r{clear}3\r",
+  "o\r\r",
+  "o\r\r",
+  "o{clear}0:04\r{clear}0:20\r",
+  "o{clear}5\r{clear}12\r",
+  "o{clear}\r\r",
+]
+
+const inputs: List<Text> = keystrokes + [escape, down] + filled_forms
 
 type Columns = Int where 1 <= it <= 120
 type Rows = Int where 1 <= it <= 40
@@ -113,8 +129,8 @@ test "no key but a or u approves a lineup, and open offers are never out of date
 
 table arrow_for(letter: Char) -> Str {
   'k'  => "\x1b[A"
-  'j'  => "\x1b[B"
-  'l'  => "\x1b[C"
+  'j'  => down
+  'l'  => right
   else => "\x1b[D"
 }
 

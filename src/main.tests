@@ -30,16 +30,11 @@ fn saved_plan() -> Plan {
   plan_file.decode(read_file("plan.json") else panic("nothing is saved"))
 }
 
-fn with_club_saved(scene: fn()) {
-  scenarios.run(main, autostart: false, () => {
-    write_file("plan.json", plan_file.encode(club()))
-    scene()
-  })
-}
+fn write_plan(plan: Plan) { write_file("plan.json", plan_file.encode(plan)) }
 
-fn with_example_saved(scene: fn()) {
+fn with_saved(plan: Plan, scene: fn()) {
   scenarios.run(main, autostart: false, () => {
-    write_file("plan.json", plan_file.encode(example()))
+    write_plan(plan)
     scene()
   })
 }
@@ -62,8 +57,7 @@ test "a new plan is saved, and is there the next time" with scenarios {
 }
 
 test "an absence is saved, printed and cleared" with scenarios {
-  scenarios.run(main, autostart: false, () => {
-    write_file("plan.json", plan_file.encode(example()))
+  with_saved(example(), () => {
     first = start()
     press(first, mark(2, "18", "20"), "Mended 1 shift.")
     first.type_text("q")
@@ -81,8 +75,7 @@ test "an absence is saved, printed and cleared" with scenarios {
 }
 
 test "a moved shift is saved, and the printed card follows the new order" with scenarios {
-  scenarios.run(main, autostart: false, () => {
-    write_file("plan.json", plan_file.encode(example()))
+  with_saved(example(), () => {
     program = start()
     press(program, ">", "Moved to 3:00-8:00.")
     expect saved_plan().shifts[1] == example().shifts[0]
@@ -98,7 +91,7 @@ test "a moved shift is saved, and the printed card follows the new order" with s
 }
 
 test "a change that's on the screen survives however the program ends" with scenarios {
-  with_club_saved(() => {
+  with_saved(club(), () => {
     program = start()
     press(program, "a", "approved")
     program.signal(each(:kill, :term, :hup))
@@ -107,7 +100,7 @@ test "a change that's on the screen survives however the program ends" with scen
 }
 
 test "the terminal is put back after q or SIGTERM" with scenarios {
-  with_club_saved(() => {
+  with_saved(club(), () => {
     program = start()
     if each(true, false) { program.type_text("q") } else { program.signal(:term) }
     expect becomes_true(1s, () => program.terminal_output().contains("\x1b[?1049l"))
@@ -115,7 +108,7 @@ test "the terminal is put back after q or SIGTERM" with scenarios {
 }
 
 test "Ctrl-C isn't a success" with scenarios {
-  with_club_saved(() => {
+  with_saved(club(), () => {
     program = start()
     program.type_text("a\x03")
     expect program.wait_for_exit(1s) == 130 and saved_plan().shifts[0].is_approved
@@ -124,7 +117,7 @@ test "Ctrl-C isn't a success" with scenarios {
 
 test "of two copies that change one plan at once, one saves and the other says that it can't"
     with scenarios {
-  with_club_saved(() => {
+  with_saved(club(), () => {
     copies = [start(), start()]
     copies[0].type_text("L7\rq")
     copies[1].type_text("L9\rq")
@@ -138,7 +131,7 @@ test "of two copies that change one plan at once, one saves and the other says t
 
 test "a second window that was refused doesn't save when the first one undoes its change"
     with scenarios {
-  with_example_saved(() => {
+  with_saved(example(), () => {
     (first, second) = (start(), start())
     press(first, ">", "Moved to 3:00-8:00.")
     press(second, "x", "Not saved")
@@ -154,7 +147,7 @@ test "a second window that was refused doesn't save when the first one undoes it
 }
 
 test "a failed save is shown until a retry works" with scenarios {
-  with_club_saved(() => {
+  with_saved(club(), () => {
     program = start()
     main_host().edit_disk(disk => disk.free_bytes = 0)
     press(program, "a", "Not saved")
@@ -167,10 +160,10 @@ test "a failed save is shown until a retry works" with scenarios {
 
 test "undo doesn't make a plan count as saved, once someone else has replaced the file"
     with scenarios {
-  with_club_saved(() => {
+  with_saved(club(), () => {
     program = start()
     press(program, "L9\r", "Limit 9.0")
-    write_file("plan.json", plan_file.encode(club()))
+    write_plan(club())
     press(program, "a", "Not saved")
     program.type_text("uq")
     expect program.wait_for_exit(1s) == 1 and saved_plan() == club()
@@ -183,14 +176,14 @@ fn delete_file() {
 }
 
 test "a changed plan is printed at the end if its file is gone, or holds another" with scenarios {
-  with_example_saved(() => {
+  with_saved(example(), () => {
     program = start()
     press(program, ">", "Moved to 3:00-8:00.")
     changed = saved_plan()
     expect changed.shifts[0].lineup == [4, 5, 6, 7]
 
     is_deleted = each(true, false)
-    if is_deleted { delete_file() } else { write_file("plan.json", plan_file.encode(example())) }
+    if is_deleted { delete_file() } else { write_plan(example()) }
     left = read_file("plan.json")
     expect (left is none) == is_deleted
 
@@ -214,7 +207,7 @@ test "however a run goes and ends, a changed plan is either in the file or print
   events: Events,
   stop: Stop,
 ) with scenarios {
-  with_example_saved(() => {
+  with_saved(example(), () => {
     program = start()
 
     // This gets the same keys, and so has the plan that the coach sees.
@@ -227,8 +220,8 @@ test "however a run goes and ends, a changed plan is either in the file or print
           program.type_text(keys)
         }
         :delete => delete_file()
-        :replace => write_file("plan.json", plan_file.encode(club()))
-        :put_back => write_file("plan.json", plan_file.encode(example()))
+        :replace => write_plan(club())
+        :put_back => write_plan(example())
         :fill_disk => main_host().edit_disk(disk => disk.free_bytes = 0)
         :free_disk => main_host().edit_disk(disk => disk.free_bytes = 1 << 30)
         :wait => _ = tasks.sleep(3s)
@@ -266,7 +259,7 @@ test "however a run goes and ends, a changed plan is either in the file or print
 }
 
 test "a run that changed nothing ends quietly, even if its file is gone" with scenarios {
-  with_example_saved(() => {
+  with_saved(example(), () => {
     program = start()
     delete_file()
     program.type_text("q")
@@ -276,11 +269,11 @@ test "a run that changed nothing ends quietly, even if its file is gone" with sc
 }
 
 test "a plan is saved once its missing file is back" with scenarios {
-  with_example_saved(() => {
+  with_saved(example(), () => {
     program = start()
     delete_file()
     press(program, ">", "Not saved")
-    write_file("plan.json", plan_file.encode(example()))
+    write_plan(example())
     expect becomes_true(5s, () => saved_plan().shifts[1] == example().shifts[0])
     program.type_text("q")
     expect program.wait_for_exit(1s) == 0 and printed_plan(program) is none
@@ -296,7 +289,7 @@ test "a file that isn't a plan is left alone" with scenarios {
 }
 
 test "--card needs a file but no terminal, and the board needs a terminal" with scenarios {
-  with_club_saved(() => {
+  with_saved(club(), () => {
     printed = run_command("plan.json --card")
     expect printed.exit_code == 0 and printed.stdout == card.text(club())
     expect run_command("other.json --card").exit_code == 1

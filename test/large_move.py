@@ -1,12 +1,8 @@
 #!/usr/bin/env python3
 """Moves a shift of the largest plan on a terminal, with $PROGRAM, and checks what it saves."""
-import json
-import os
-import pty
 import random
-import termios
 
-GAME_SECONDS = 999 * 60
+from board import GAME_SECONDS, saved_after
 
 # A full squad in the longest game, with a shift every second. Everyone is out for one second, and
 # the first player's is the one that the first shift is moved into.
@@ -25,28 +21,8 @@ plan = {
         for player, second in enumerate([2] + list(range(1000, 1099)))
     ],
 }
-with open("plan.json", "w") as file:
-    json.dump(plan, file)
-
-child, terminal = pty.fork()
-if child == 0:
-    termios.tcsetwinsize(0, (24, 80))
-    os.execv(os.environ["PROGRAM"], ["four-on-court", "plan.json"])
-
-output = b""
-while b"Starts" not in output:
-    output += os.read(terminal, 65536)
-os.write(terminal, b">>q")
-
-# Read to the end, since it can't end while the terminal's buffer is full.
-try:
-    while os.read(terminal, 65536):
-        pass
-except OSError:  # This is how Linux reports that the other end has closed.
-    pass
-assert os.waitpid(child, 0)[1] == 0
+saved = saved_after(plan, b">>")
 
 first, second, third, *rest = plan["shifts"]
 plan["shifts"] = [second, third, {**first, "is_approved": False}, *rest]
-with open("plan.json") as file:
-    assert json.load(file) == plan
+assert saved == plan

@@ -51,14 +51,14 @@ test "each fallback is the very lineup that the model picks" (sample: Sample) {
   expect_agrees_with_model(sample.plan())
 }
 
-test "so is each fallback while players are out" (sample: Sample, injuries: Injuries) {
+test "while players are out, each fallback is the model's" (sample: Sample, injuries: Injuries) {
   expect_agrees_with_model(sample.plan_after(injuries))
 }
 
 // With so few classes, most fallbacks are settled by minutes or by the order of the squad.
 type CloseClass = Int where 3 <= it <= 5
 
-test "so is each fallback for a squad that's full of ties" (
+test "in a squad that's full of ties, each fallback is the model's" (
   classes: [CloseClass; 8],
   stints: Stints,
 ) {

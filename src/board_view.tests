@@ -1,7 +1,7 @@
 import ./absence { Absence }
 import ./driver { Driver, clear, down, escape, move_by, right, shows, squeezed }
 import ./model
-import ./samples { Injuries, Sample, club, plan_with }
+import ./samples { Injuries, Sample, club, example, plan_with }
 
 test "the board shows who plays each shift, and its points" {
   var plan = club()
@@ -34,6 +34,11 @@ test "a long squad scrolls, and the cursor stops at the edges" {
   screen = coach.press("j".repeat(40) + "l".repeat(9))
   expect shows(screen, "30 Flo 2.0") and shows(screen, "[ · ]") and screen.contains("↑")
   expect shows(coach.press("k".repeat(40) + "h".repeat(9)), "1 Ann 2.0 [ ■■■ ]")
+}
+
+test "a narrow board keeps the cursor's shift in the middle, and counts those out of sight" {
+  var coach = Driver(example(), size: (60, 24))
+  expect squeezed(coach.press("lll").lines()[1]) == "Shift ←2 →2 3 4 5 Game Before"
 }
 
 test "with fewer than four players, the board asks for more" {
@@ -85,6 +90,37 @@ test "shifts are split, timed and removed" {
   expect coach.press("t8\r").contains("no time for shift 2")
   expect shows(coach.press("{clear}2:40\r"), "Starts 0:00 2:40 8:00 16:00 24:00")
   expect shows(coach.press("llllx"), "Shift 4 16:00-32:00")
+}
+
+test "= lengthens a shift as + does, and both shifts stay approved" {
+  var coach = Driver(example())
+  screen = coach.press("=")
+  expect shows(screen, "Shift 1 0:00-5:30 8.0 of 8.0 approved")
+  expect shows(screen, "Amara 3.5 [ ■■■ ] · ■■■ · ■■■ · ■■■ 22:30")
+  expect shows(screen, "Eli 3.0 · ■■■ · ■■■ · ■■■ · 9:30")
+  expect shows(coach.press("l"), "Shift 2 5:30-8:00 8.0 of 8.0 approved")
+}
+
+test "the only shift can't be removed" {
+  var coach = Driver(example())
+  expect not coach.press("xxxxxx").contains("The only shift")
+  screen = coach.press("x")
+  expect screen.contains("The only shift has to last the whole game.")
+  expect shows(screen, "Shift 1 0:00-32:00 8.0 of 8.0 DRAFT")
+  expect coach.names(1) == "Amara Dev Farah Gus"
+}
+
+test "a shift of one second can't be split" {
+  var coach = Driver(example())
+  expect coach.press("t0:01\rs").contains("A shift has to last at least a second.")
+  expect coach.state.plan.shifts.size == 7
+}
+
+test "the first shifts follow a game length and a limit that were set before the squad" {
+  var coach = Driver(Plan.new())
+  screen = coach.press("G21\rL7.5\rn1\rAnn\r2\rn2\rBo\r2\rn3\rCy\r2\rn4\rDi\r2\r1")
+  expect shows(screen, "Starts 0:00 5:15 10:30 15:45")
+  expect shows(screen, "Points 8.0 8.0 8.0 8.0 84:00") and shows(screen, "OVER OVER OVER OVER")
 }
 
 test "a shorter game says what it dropped" {

@@ -40,11 +40,14 @@ fn with_saved(plan: Plan, scene: fn()) {
 }
 
 // The plan that the program printed as it ended, if any.
-fn printed_plan(program: HostProcess) -> Plan? {
-  after_screen = try program.terminal_output().cut_text("\x1b[?1049l").1
+fn printed_json(program: HostProcess) -> Text? {
+  output = program.terminal_output()
+  after_screen = try output.cut_text("\x1b[?1049l").1
   start = try after_screen.find('{')
-  plan_file.decode(after_screen[start..].lines()[0])
+  after_screen[start..].lines()[0]
 }
+
+fn printed_plan(program: HostProcess) -> Plan? { plan_file.decode(try printed_json(program)) }
 
 test "a new plan is saved, and is there the next time" with scenarios {
   scenarios.run(main, autostart: false, () => {
@@ -196,6 +199,19 @@ test "a changed plan is printed at the end if its file is gone, or holds another
     expect program.wait_for_exit(1s) == 1 and printed_plan(program) == changed
     reason = if is_deleted { "no such file" } else { "it has changed" }
     expect program.terminal_output().contains(reason) and read_file("plan.json") == left
+  })
+}
+
+test "a printed plan that's copied into a new file gives the same card" with scenarios {
+  with_saved(example(), () => {
+    program = start()
+    press(program, ">", "Moved to 3:00-8:00.")
+    before = run_command("plan.json --card")
+    delete_file()
+    program.type_text("q")
+    expect program.wait_for_exit(1s) == 1
+    write_file("new.json", printed_json(program) else panic("nothing was printed"))
+    expect before.exit_code == 0 and run_command("new.json --card") == before
   })
 }
 

@@ -50,6 +50,21 @@ test "a substitute who's out is in no fallback or offer, and can't be swapped or
   expect coach.state.dialog is none and coach.state.plan.shifts == example().shifts
 }
 
+test "a paste that brings on two players who are out names both" {
+  var coach = Driver(example())
+  screen = coach.press(mark(5, "0:00", "5:00") + mark(6, "0:00", "5:00") + "lchv")
+  expect screen.contains("#4 Eli, #15 Farah are out for this shift.")
+  expect coach.state.plan.shifts == example().shifts
+}
+
+test "removing a player removes their absence, and one undo brings both back" {
+  var coach = Driver(example())
+  _ = coach.press("2n5\rIvy\r1.0\r1" + mark(9, "10:00") + "2x")
+  expect not card.text(coach.state.plan).contains("Ivy")
+  _ = coach.press("u")
+  expect out_lines(coach.state) == ["Out: #5 Ivy from 10:00"]
+}
+
 test "a shift that can't be mended is named, and has no fallbacks" {
   var coach = Driver(example())
   _ = coach.press(mark(4, "24:00") + mark(8, "24:00"))
@@ -91,6 +106,22 @@ test "a shift with no fallback in its middle is mended on both sides" {
   (shift, times) = each((5, "16:00-18:00"), (7, "19:00-24:00"))
   expect shows(coach.press(go(shift, 1)), "Shift {shift} {times} 8.0 of 8.0 DRAFT")
   expect coach.names(shift) == "Ben Carmen Eli Hana"
+}
+
+test "each part of a split shift takes its own fallback" {
+  var coach = Driver(example())
+  _ = coach.press(light_bench_out("16:00", "17:00") + mark(5, "20:00", "21:00"))
+  expect coach.press(mark(4, "16:00", "24:00"))
+    .contains("Mended 3 shifts. Couldn't mend shift 5: no fallback.")
+  expect coach.state.plan.shifts.size == 10
+  for (shift, times, names) in [
+    (6, "17:00-20:00", "Ben Carmen Eli Hana"),
+    (7, "20:00-21:00", "Ben Carmen Farah Gus"),
+    (8, "21:00-24:00", "Ben Carmen Eli Hana"),
+  ] {
+    expect shows(coach.press(go(shift, 1)), "Shift {shift} {times} 8.0 of 8.0 DRAFT")
+    expect coach.names(shift) == names
+  }
 }
 
 test "a shift that has a fallback isn't split at another player's absence" {
@@ -182,6 +213,15 @@ test "a move names both shifts if both hold someone who's out, though no start h
   expect words.contains("Shift 7 has #4 Eli on court while out, so it isn't approved.")
   expect words.contains("OK OK OK OK OK OUT! OUT!")
   expect not coach.press(go(1, 1) + ">").contains("on court while out")
+}
+
+test "a move names a shift that holds someone who's out, even if the two are alike" {
+  var coach = Driver(plan_with([4, 4, 4, 4]))
+  _ = coach.press(mark(1, "0:00", "8:00"))
+  before = copy coach.state.plan
+  expect squeezed(coach.press(">"))
+    .contains("Moved to 8:00-16:00. Shift 1 has #1 Ann on court while out, so it isn't approved.")
+  expect coach.state.plan == before
 }
 
 test "a shorter game drops a late absence and a late return, and a longer one doesn't undo that" {

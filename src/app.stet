@@ -6,8 +6,8 @@ import ./lineup { Lineup, is_legal, plays, swapped }
 import ./mending { Report, is_marked_out }
 import ./plan {
   Direction, Plan, Refusal, brings_on_absent, can_field, can_move, can_resize, is_absence_set,
-  is_approval_set, is_lineup_set, is_out, is_rechecked, is_removed, is_resized, is_split, is_traded,
-  place_after,
+  is_approval_set, is_lineup_set, is_out, is_withdrawn_over_limit, is_removed, is_resized,
+  is_halved, is_moved, place_after,
 }
 import ./player { Player }
 import ./points
@@ -277,7 +277,12 @@ pub fn App.submit(edit self) {
   // Beyond that, a new limit or an edited player only withdraws the approvals that it puts over.
   claim if old @dialog is some(:limit(_) | :edit_player(_)) {
     @plan.absences == old @plan.absences
-      and is_rechecked(old @plan.shifts, @plan.shifts, @plan.players, @plan.limit_half_points)
+      and is_withdrawn_over_limit(
+        old @plan.shifts,
+        @plan.shifts,
+        @plan.players,
+        @plan.limit_half_points,
+      )
   }
 
   // A new player changes no absence, and no shift unless they complete the first lineup.
@@ -428,12 +433,12 @@ pub fn App.paste_lineup(edit self) {
 pub fn App.split_shift(edit self) {
   claim is_undoable(old self, self)
   claim if (old @plan.shifts)[old @shift].seconds > 1 {
-    is_split(old @plan, @plan, old @shift)
+    is_halved(old @plan, @plan, old @shift)
   } else {
     @plan == old @plan
   }
 
-  @change_shift((edit next, at) => next.split_shift(at))
+  @change_shift((edit next, at) => next.halve_shift(at))
 }
 
 pub fn App.remove_shift(edit self) {
@@ -466,7 +471,7 @@ pub fn App.move_shift(edit self, direction: Direction) {
   claim if old @player < @plan.players.size { @player == old @player }
   claim if can_move(old @plan.shifts, old @shift, direction) {
     @shift == place_after(old @shift, direction)
-      and is_traded(old @plan, @plan, old @shift, @shift)
+      and is_moved(old @plan, @plan, old @shift, @shift)
       and @held is none
   } else {
     @plan == old @plan and @shift == old @shift
@@ -478,7 +483,7 @@ pub fn App.move_shift(edit self, direction: Direction) {
   if not @change((edit next) => next.move_shift(from, direction)) { return }
 
   @shift = from + direction.step
-  proof workload.trade_keeps_workload(old @plan, @plan, from, @shift)
+  proof workload.move_keeps_workload(old @plan, @plan, from, @shift)
   @notice = Notice { text: "Moved to {wording.shift_times(@plan, @shift)}." }
 
   // Two shifts of one length leave every span as it was, so `change_times` would miss them.

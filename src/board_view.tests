@@ -181,7 +181,7 @@ test "each key acts on the cursor's shift, wherever that is" (sample: Sample, sh
     var expected = copy plan
     match keys {
       "a" => expected.approve(at)
-      "s" => expected.split_shift(at)
+      "s" => expected.halve_shift(at)
       "x" => expected.remove_shift(at)
       "+" => expected.resize_shift(at, plan.shifts[at].seconds + 30)
       "-" => expected.resize_shift(at, plan.shifts[at].seconds - 30)

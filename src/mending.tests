@@ -100,7 +100,7 @@ test "mending does just what the rules say, second by second" (
   cuts = cuts_for_bench(so_far, away.player)
   for second in cuts {
     at = by_second(so_far)[second]
-    so_far.split_shift(at)
+    so_far.halve_shift(at)
     so_far.resize_shift(at, second - so_far.start(at))
   }
 

@@ -216,7 +216,7 @@ pub fn Plan.update_player(edit self, at: Size, player: Player) {
   claim @limit_half_points == old @limit_half_points and @game_minutes == old @game_minutes
   claim if succeeds {
     @players == (old @players).with_item_at(at, player)
-      and is_rechecked(old @shifts, @shifts, @players, @limit_half_points)
+      and is_withdrawn_over_limit(old @shifts, @shifts, @players, @limit_half_points)
   } else {
     self == old self
   }
@@ -226,7 +226,7 @@ pub fn Plan.update_player(edit self, at: Size, player: Player) {
   }
 
   @players[at] = player
-  @shifts = rechecked(@shifts, @players, @limit_half_points)
+  @shifts = approvals_withdrawn_over_limit(@shifts, @players, @limit_half_points)
 }
 
 // Only a player who's in no shift can be removed, so no lineup is left short.
@@ -328,11 +328,11 @@ pub spec fn is_lineup_set(before: Plan, after: Plan, at: Size, four: Lineup) -> 
 }
 
 // Makes two shifts of one, with the same lineup. The first gets any odd second.
-pub fn Plan.split_shift(edit self, at: Size) {
+pub fn Plan.halve_shift(edit self, at: Size) {
   require at < @shifts.size
 
   claim fails == ((old @shifts)[at].seconds == 1)
-  claim if succeeds { is_split(old self, self, at) } else { self == old self }
+  claim if succeeds { is_halved(old self, self, at) } else { self == old self }
 
   shift = @shifts[at]
   if shift.seconds < 2 { fail Refusal.too_short }
@@ -341,25 +341,25 @@ pub fn Plan.split_shift(edit self, at: Size) {
   @shifts.insert(at + 1, Shift { ..shift, seconds: second_half })
 }
 
-pub spec fn is_split(before: Plan, after: Plan, at: Size) -> Bool {
+pub spec fn is_halved(before: Plan, after: Plan, at: Size) -> Bool {
   whole = before.shifts.get(at) else return false
   first = after.shifts.get(at) else return false
   second = after.shifts.get(at + 1) else return false
   has_same_setup(after, before)
     and after.shifts == before.shifts[..at] + [first, second] + before.shifts[at + 1..]
-    and is_retimed(whole, first, whole.seconds - second.seconds)
-    and is_retimed(whole, second, whole.seconds / 2)
+    and is_same_but_length(whole, first, whole.seconds - second.seconds)
+    and is_same_but_length(whole, second, whole.seconds / 2)
 }
 
 // The shift has the same four and the same approval, and now lasts this long.
-spec fn is_retimed(before: Shift, after: Shift, seconds: Int) -> Bool {
+spec fn is_same_but_length(before: Shift, after: Shift, seconds: Int) -> Bool {
   after.lineup == before.lineup
     and after.is_approved == before.is_approved
     and after.seconds == seconds
 }
 
 // The same of shift `at` in the new plan, but it's no longer approved if it holds anyone who's out.
-spec fn is_moved(before: Shift, plan: Plan, at: Int, seconds: Int) -> Bool {
+spec fn is_retimed(before: Shift, plan: Plan, at: Int, seconds: Int) -> Bool {
   after = plan.shifts.get(at) else return false
   after.lineup == before.lineup
     and after.is_approved
@@ -377,7 +377,7 @@ pub fn Plan.remove_shift(edit self, at: Size) {
   if @shifts.size == 1 { fail Refusal.only_shift }
   removed = @shifts.remove(at)
   @shifts[max(at - 1, 0)].seconds += removed.seconds
-  @shifts = absences_checked(@shifts, @absences)
+  @shifts = approvals_withdrawn_for_absences(@shifts, @absences)
 }
 
 pub spec fn is_removed(before: Plan, after: Plan, at: Size) -> Bool {
@@ -386,7 +386,7 @@ pub spec fn is_removed(before: Plan, after: Plan, at: Size) -> Bool {
   has_same_setup(after, before)
     and after.shifts.size == before.shifts.size - 1
     and every i, shift in before.shifts.without(at) {
-      is_moved(shift, after, i, shift.seconds + if i == heir { removed.seconds } else { 0 })
+      is_retimed(shift, after, i, shift.seconds + if i == heir { removed.seconds } else { 0 })
     }
 }
 
@@ -404,17 +404,17 @@ pub fn Plan.resize_shift(edit self, at: Size, seconds: Int) {
   if seconds >= both { fail Refusal.no_time_in(neighbor) }
   @shifts[at].seconds = seconds
   @shifts[neighbor].seconds = both - seconds
-  @shifts = absences_checked(@shifts, @absences)
+  @shifts = approvals_withdrawn_for_absences(@shifts, @absences)
 }
 
-spec fn trading_partner(shifts: [Shift], at: Size) -> Int {
+spec fn resized_neighbor(shifts: [Shift], at: Size) -> Int {
   if at == shifts.size - 1 { at - 1 } else { at + 1 }
 }
 
 // There's a shift to trade with, and both would last at least a second.
 pub spec fn can_resize(shifts: [Shift], at: Size, seconds: Int) -> Bool {
   shift = shifts.get(at) else return false
-  partner = shifts.get(trading_partner(shifts, at)) else return false
+  partner = shifts.get(resized_neighbor(shifts, at)) else return false
   seconds >= 1 and partner.seconds - (seconds - shift.seconds) >= 1
 }
 
@@ -424,9 +424,9 @@ pub spec fn is_resized(before: Plan, after: Plan, at: Size, seconds: Int) -> Boo
     and after.shifts.size == before.shifts.size
     and every i, shift in before.shifts {
       if i == at {
-        is_moved(shift, after, i, seconds)
-      } else if i == trading_partner(before.shifts, at) {
-        is_moved(shift, after, i, shift.seconds - (seconds - resized.seconds))
+        is_retimed(shift, after, i, seconds)
+      } else if i == resized_neighbor(before.shifts, at) {
+        is_retimed(shift, after, i, shift.seconds - (seconds - resized.seconds))
       } else {
         after.shifts[i] == shift
       }
@@ -445,7 +445,7 @@ pub fn Plan.move_shift(edit self, at: Size, direction: Direction) {
 
   claim succeeds == can_move(old @shifts, at, direction)
   claim if succeeds {
-    is_traded(old self, self, at, place_after(at, direction))
+    is_moved(old self, self, at, place_after(at, direction))
   } else {
     self == old self
   }
@@ -454,7 +454,7 @@ pub fn Plan.move_shift(edit self, at: Size, direction: Direction) {
   if to < 0 { fail Refusal.already_first }
   if to == @shifts.size { fail Refusal.already_last }
   @shifts.swap(at, to)
-  @shifts = absences_checked(@shifts, @absences)
+  @shifts = approvals_withdrawn_for_absences(@shifts, @absences)
 }
 
 pub spec fn place_after(at: Int, direction: Direction) -> Int {
@@ -467,14 +467,14 @@ pub spec fn can_move(shifts: [Shift], at: Int, direction: Direction) -> Bool {
 
 // Each of these two shifts is where the other was. All the rest are as they were, at the same
 // times.
-pub spec fn is_traded(before: Plan, after: Plan, at: Int, to: Int) -> Bool {
+pub spec fn is_moved(before: Plan, after: Plan, at: Int, to: Int) -> Bool {
   has_same_setup(after, before)
     and after.shifts.size == before.shifts.size
     and every i, shift in before.shifts {
       if i == at {
-        is_moved(shift, after, to, shift.seconds)
+        is_retimed(shift, after, to, shift.seconds)
       } else if i == to {
-        is_moved(shift, after, at, shift.seconds)
+        is_retimed(shift, after, at, shift.seconds)
       } else {
         after.shifts[i] == shift and start_of(after.shifts, i) == start_of(before.shifts, i)
       }
@@ -508,7 +508,7 @@ spec fn is_fitted(before: [Shift], after: [Shift], game_seconds: Int) -> Bool {
     start = start_of(before, at)
     (at < after.size) == (start < game_seconds)
       and (if at < after.size - 1 { after[at] == shift })
-      and (if at == after.size - 1 { is_retimed(shift, after[at], game_seconds - start) })
+      and (if at == after.size - 1 { is_same_but_length(shift, after[at], game_seconds - start) })
   }
 }
 
@@ -538,14 +538,19 @@ pub fn Plan.set_limit(edit self, half_points: HalfPoints) {
   claim @limit_half_points == half_points
   claim @players == old @players and @game_minutes == old @game_minutes
   claim @absences == old @absences
-  claim is_rechecked(old @shifts, @shifts, @players, half_points)
+  claim is_withdrawn_over_limit(old @shifts, @shifts, @players, half_points)
 
-  @shifts = rechecked(@shifts, @players, half_points)
+  @shifts = approvals_withdrawn_over_limit(@shifts, @players, half_points)
   @limit_half_points = half_points
 }
 
 // The shifts are the same, except that just those that are over the limit have lost their approval.
-pub spec fn is_rechecked(before: [Shift], after: [Shift], players: [Player], limit: Int) -> Bool {
+pub spec fn is_withdrawn_over_limit(
+  before: [Shift],
+  after: [Shift],
+  players: [Player],
+  limit: Int,
+) -> Bool {
   after.size == before.size and every at, shift in before {
     after[at].seconds == shift.seconds
       and after[at].lineup == shift.lineup
@@ -553,7 +558,11 @@ pub spec fn is_rechecked(before: [Shift], after: [Shift], players: [Player], lim
   }
 }
 
-fn rechecked(shifts: [Shift], players: [Player], limit: HalfPoints) -> List<Shift> {
+fn approvals_withdrawn_over_limit(
+  shifts: [Shift],
+  players: [Player],
+  limit: HalfPoints,
+) -> List<Shift> {
   shifts.map(shift => Shift {
     ..shift,
     is_approved: shift.is_approved and fits(shift.lineup, players, limit),
@@ -580,17 +589,17 @@ pub fn Plan.set_absence(edit self, away: Absence) {
     none => @absences.push(away)
   }
 
-  @shifts = split_at(@shifts, away.player, away.from_second)
-  if away.back_at_second is some(back) { @shifts = split_at(@shifts, away.player, back) }
-  @shifts = absences_checked(@shifts, @absences)
+  @shifts = with_edge_at(@shifts, away.player, away.from_second)
+  if away.back_at_second is some(back) { @shifts = with_edge_at(@shifts, away.player, back) }
+  @shifts = approvals_withdrawn_for_absences(@shifts, @absences)
 }
 
 // Splits the shifts that have the player on court at each of these times.
-pub fn Plan.split_shifts_at(edit self, player: Size, times: [Int]) {
+pub fn Plan.split_at_times(edit self, player: Size, times: [Int]) {
   claim has_same_setup(self, old self) and is_divided(old @shifts, @shifts)
   claim every second in times { is_edge(@shifts, player, second) }
 
-  for second in times { @shifts = split_at(@shifts, player, second) }
+  for second in times { @shifts = with_edge_at(@shifts, player, second) }
 }
 
 pub fn Plan.clear_absence(edit self, player: Size) {
@@ -620,7 +629,7 @@ pub spec fn is_changed_only_during(before: [Shift], after: [Shift], away: Absenc
         and if whole.lineup.has(away.player) and away.meets(start, end) {
           away.covers(start, end) and not part.is_approved
         } else {
-          is_retimed(whole, part, part.seconds)
+          is_same_but_length(whole, part, part.seconds)
         }
     }
   }
@@ -635,7 +644,7 @@ pub spec fn is_within(parts: [Shift], at: Int, shifts: [Shift], from: Int) -> Bo
 pub spec fn is_divided(shifts: [Shift], parts: [Shift]) -> Bool {
   every at, part in parts {
     any from, whole in shifts {
-      is_within(parts, at, shifts, from) and is_retimed(whole, part, part.seconds)
+      is_within(parts, at, shifts, from) and is_same_but_length(whole, part, part.seconds)
     }
   }
 }
@@ -648,7 +657,7 @@ pub spec fn is_edge(shifts: [Shift], player: Size, second: Int) -> Bool {
 }
 
 // If the player is on court in a shift that has this time inside it, that shift becomes two.
-fn split_at(shifts: [Shift], player: Size, second: Int) -> List<Shift> {
+fn with_edge_at(shifts: [Shift], player: Size, second: Int) -> List<Shift> {
   claim result.sum(shift => shift.seconds) == shifts.sum(shift => shift.seconds)
   claim is_divided(shifts, result) and is_edge(result, player, second)
 
@@ -672,7 +681,7 @@ fn split_at(shifts: [Shift], player: Size, second: Int) -> List<Shift> {
 }
 
 // Withdraws the approval of each shift that holds someone who's out.
-fn absences_checked(shifts: [Shift], absences: [Absence]) -> List<Shift> {
+fn approvals_withdrawn_for_absences(shifts: [Shift], absences: [Absence]) -> List<Shift> {
   proved require every away in absences { away.is_possible(999 * 60) }
 
   claim result.size == shifts.size and has_same_starts(result, shifts)

@@ -44,10 +44,10 @@ test "a shift splits into halves that keep its approval, down to a second" {
   var plan = club()
   plan.approve(0)
   plan.resize_shift(0, 3)
-  plan.split_shift(0)
+  plan.halve_shift(0)
   expect plan.lengths() == [2, 1, 957, 480, 480]
   expect plan.approvals() == [true, true, false, false, false]
-  expect plan.split_shift(1) fails :too_short
+  expect plan.halve_shift(1) fails :too_short
 }
 
 test "a removed shift's time goes to its neighbor" {

@@ -9,7 +9,7 @@ with Fs, Disk, FileInfo, FileControl = FakeDisk.new()
 test "a plan reads back as it was saved" {
   var plan = club()
   plan.approve(1)
-  plan.split_shift(1)
+  plan.halve_shift(1)
   plan.set_absence(Absence { player: 4, from_second: 60, back_at_second: each(none, some(90)) })
   expect decode(encode(plan)) == plan
 }

@@ -63,7 +63,7 @@ pub fn Sample.plan(self) -> Plan {
   plan.set_game_minutes(1)
   for at, stint in @stints {
     if at < @stints.size - 1 {
-      plan.split_shift(at)
+      plan.halve_shift(at)
       plan.resize_shift(at, stint.seconds)
     }
 

@@ -34,7 +34,7 @@ pub fn split_for_fallbacks(edit plan: Plan, away: Absence) {
         and away.overlaps(start, end)
         and fallback.find(plan, at, away.player) is none {
       var trial = copy plan
-      trial.split_shifts_at(away.player, edges)
+      trial.split_at_times(away.player, edges)
       proof parts_are_steady(plan, trial, at, away.player, edges)
       if has_fallback_during(trial, start, end, away) { times.append(edges) }
     }
@@ -42,7 +42,7 @@ pub fn split_for_fallbacks(edit plan: Plan, away: Absence) {
     start = end
   }
 
-  plan.split_shifts_at(away.player, times)
+  plan.split_at_times(away.player, times)
   proof parts_are_all_or_nothing(old plan, plan, away, times)
 }
 

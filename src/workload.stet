@@ -1,6 +1,6 @@
 // Minutes, rest and time spent together. All times are seconds on the game clock.
 import ./lineup { plays }
-import ./plan { Plan, Shift, is_traded }
+import ./plan { Plan, Shift, is_moved }
 
 // Returns each player's time on court.
 pub fn seconds_played(plan: Plan) -> List<Int> {
@@ -54,8 +54,8 @@ pub spec fn has_same_workload(before: Plan, after: Plan) -> Bool {
   }
 }
 
-pub proof fn trade_keeps_workload(before: Plan, after: Plan, at: Size, to: Size) {
-  require at < before.shifts.size, to < before.shifts.size, is_traded(before, after, at, to)
+pub proof fn move_keeps_workload(before: Plan, after: Plan, at: Size, to: Size) {
+  require at < before.shifts.size, to < before.shifts.size, is_moved(before, after, at, to)
 
   claim has_same_workload(before, after)
 

@@ -4,9 +4,9 @@ import ./samples { Sample, Stint, StintSeconds, club }
 // Ann plays 0:00-4:00, 8:00-24:00 and 31:00-32:00, and Ed plays while she rests.
 fn rotation() -> Plan {
   var plan = club()
-  plan.split_shift(3)
+  plan.halve_shift(3)
   plan.resize_shift(3, 420)
-  plan.split_shift(0)
+  plan.halve_shift(0)
   for at in [1, 4] { plan.set_lineup(at, [1, 2, 3, 4]) }
   plan
 }

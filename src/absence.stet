@@ -1,4 +1,5 @@
 // A time when a player can't be on court. All times are seconds on the game clock.
+import ./clock { max_game_seconds }
 import ./lineup { moved_up }
 
 // With no return, it lasts for the rest of the game.
@@ -20,7 +21,7 @@ pub spec fn Absence.covers(self, start: Int, end: Int) -> Bool {
 }
 
 pub fn Absence.overlaps(self, start: Int, end: Int) -> Bool {
-  claim if start < end and @is_possible(999 * 60) { result == @meets(start, end) }
+  claim if start < end and @is_possible(max_game_seconds) { result == @meets(start, end) }
 
   @from_second < end and not (@back_at_second is some(back) and back <= start)
 }

@@ -366,9 +366,10 @@ fn App.submit_absence(edit self, form: AbsenceForm) {
   @notice = Notice { text, is_problem: not unmended.is_empty(), wraps: true }
 }
 
+// This gives the bounds itself, so that a slip in the code's own can't change it too.
 spec fn whole_minutes(typed: Str) -> Int? {
   seconds = try clock.parse(typed)
-  if seconds % 60 == 0 and 60 <= seconds <= 999 * 60 { seconds / 60 } else { none }
+  if seconds % 60 == 0 and 1 <= seconds / 60 <= 999 { seconds / 60 } else { none }
 }
 
 pub fn App.remove_player(edit self) {

@@ -1,5 +1,7 @@
 // Times on the game clock, in seconds.
 
+pub const max_game_seconds = 999 * 60
+
 pub fn text(seconds: Int) -> Text {
   require seconds >= 0
 
@@ -27,5 +29,5 @@ expect parse(each("", ":30", "4:", "4:5", "4:60", "4.5", "-4", "1:00:00", "99999
 expect text(0) == "0:00" and text(65) == "1:05" and text(7680) == "128:00"
 
 test "every time in the longest game reads back as it's shown" {
-  for seconds in 0..=999 * 60 { expect parse(text(seconds)) == seconds }
+  for seconds in 0..=max_game_seconds { expect parse(text(seconds)) == seconds }
 }

@@ -1,12 +1,17 @@
 // The plan for one game. Only this module can change it, so its claims hold everywhere.
 import json { Json }
 import ./absence { Absence }
+import ./clock { max_game_seconds }
 import ./lineup { Lineup, first_four, fits, is_legal, only_in, plays }
 import ./player { Player }
 import ./points { HalfPoints }
 
+// These two are saved, so they keep the very words that saved/ has recorded (see AGENTS.md).
 pub type GameMinutes = Int where 1 <= it <= 999
 pub type ShiftSeconds = Int where 1 <= it <= 999 * 60
+
+expect ShiftSeconds.of(max_game_seconds) is not none
+  and ShiftSeconds.of(max_game_seconds + 1) is none
 
 // A shift that isn't approved is a draft, and may be over the limit.
 pub data Shift { seconds: ShiftSeconds, lineup: Lineup, is_approved: Bool = false }
@@ -682,7 +687,7 @@ fn with_edge_at(shifts: [Shift], player: Size, second: Int) -> List<Shift> {
 
 // Withdraws the approval of each shift that holds someone who's out.
 fn approvals_withdrawn_for_absences(shifts: [Shift], absences: [Absence]) -> List<Shift> {
-  proved require every away in absences { away.is_possible(999 * 60) }
+  proved require every away in absences { away.is_possible(max_game_seconds) }
 
   claim result.size == shifts.size and has_same_starts(result, shifts)
   claim every at, shift in shifts {

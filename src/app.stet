@@ -7,7 +7,7 @@ import ./mending { Report, is_marked_out }
 import ./plan {
   Direction, Plan, Refusal, brings_on_absent, can_field, can_move, can_resize, is_absence_set,
   is_approval_set, is_lineup_set, is_out, is_withdrawn_over_limit, is_removed, is_resized,
-  is_halved, is_moved, place_after,
+  is_halved, is_moved, place_after, spans,
 }
 import ./player { Player }
 import ./points
@@ -138,9 +138,9 @@ fn App.change_times(edit self, make: fn(edit Plan, Size) fails Refusal | Mistake
 
 // Returns a sentence for each shift whose time has changed, and that holds someone who's out.
 fn on_court_while_out(before: Plan, after: Plan) -> List<Text> {
-  unmoved = Set.of(spans(before))
+  unmoved = Set.of(spans(before.shifts))
   var sentences = List<Text>()
-  for at, span in spans(after) {
+  for at, span in spans(after.shifts) {
     if not unmoved.has(span) and out_warning(after, at) is some(warning) { sentences.push(warning) }
   }
 
@@ -151,17 +151,6 @@ fn out_warning(plan: Plan, at: Size) -> Text? {
   if not plan.holds_absent(at) { return none }
   names = wording.labels(plan.out_among(at, plan.shifts[at].lineup))
   "Shift {at + 1} has {names} on court while out, so it isn't approved."
-}
-
-// When each shift starts and ends.
-fn spans(plan: Plan) -> List<(Int, Int)> {
-  var found = List<(Int, Int)>(), start = 0
-  for shift in plan.shifts {
-    found.push((start, start + shift.seconds))
-    start += shift.seconds
-  }
-
-  found
 }
 
 // The same as `change`, for one that can put approved lineups over the limit.

@@ -3,7 +3,7 @@ import ./absence { Absence }
 import ./fallback
 import ./lineup { plays }
 import ./plan {
-  Plan, has_same_setup, has_same_starts, is_absence_set, is_changed_only_during, is_out, start_of,
+  Plan, has_same_setup, has_same_starts, is_absence_set, is_changed_only_during, is_out, span_of,
 }
 import ./splitting { has_no_lineup }
 
@@ -62,9 +62,9 @@ pub spec fn is_marked_out(before: Plan, after: Plan, away: Absence) -> Bool {
   is_absence_set(before, after, away.player, away)
     and is_changed_only_during(before.shifts, after.shifts, away)
     and every at, shift in after.shifts {
+      (start, end) = span_of(after.shifts, at)
       if shift.lineup.has(away.player) and is_out(after, at, away.player) {
-        fallback.is_impossible(after, at, away.player)
-          and has_no_lineup(after, start_of(after.shifts, at), start_of(after.shifts, at + 1))
+        fallback.is_impossible(after, at, away.player) and has_no_lineup(after, start, end)
       }
     }
 }

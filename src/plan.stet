@@ -84,9 +84,8 @@ pub spec fn is_available(four: Lineup, absences: [Absence], shifts: [Shift], at:
 }
 
 pub spec fn is_out(plan: Plan, at: Int, player: Int) -> Bool {
-  any away in plan.absences {
-    away.player == player and away.meets(start_of(plan.shifts, at), start_of(plan.shifts, at + 1))
-  }
+  (start, end) = span_of(plan.shifts, at)
+  any away in plan.absences { away.player == player and away.meets(start, end) }
 }
 
 pub fn Plan.new() -> Plan { Plan {} }
@@ -116,7 +115,7 @@ pub spec fn start_of(shifts: [Shift], at: Int) -> Int {
   if 0 <= at <= shifts.size { shifts[..at].sum(shift => shift.seconds) } else { 0 }
 }
 
-pub spec fn span_of(shifts: [Shift], at: Int) -> (Int, Int) {
+pub spec fn span_of(shifts: [Shift], at: Int) -> Span {
   (start_of(shifts, at), start_of(shifts, at + 1))
 }
 
@@ -124,18 +123,29 @@ pub spec fn has_same_starts(shifts: [Shift], others: [Shift]) -> Bool {
   every at in 0..=shifts.size { start_of(shifts, at) == start_of(others, at) }
 }
 
-// The shift that's being played in this second.
-pub fn Plan.shift_at(self, second: Int) -> Size {
-  claim result < @shifts.size
-  claim start_of(@shifts, result) <= second < start_of(@shifts, result + 1)
+// When a shift starts and when it ends, in seconds on the game clock.
+pub type Span = (Int, Int)
 
-  var start = 0
-  for at, shift in @shifts {
-    if start <= second < start + shift.seconds { return at }
+pub fn Plan.span(self, at: Size) -> Span {
+  require at < @shifts.size
+
+  claim result == span_of(@shifts, at)
+
+  start = @start(at)
+  (start, start + @shifts[at].seconds)
+}
+
+// Every shift's span. A loop should use this, since `Plan.span` adds up all the earlier shifts.
+pub fn spans(shifts: [Shift]) -> List<Span> {
+  claim result.size == shifts.size and every at, span in result { span == span_of(shifts, at) }
+
+  var found = List<Span>(), start = 0
+  for shift in shifts {
+    found.push((start, start + shift.seconds))
     start += shift.seconds
   }
 
-  panic("that second isn't in the game")
+  found
 }
 
 pub fn Plan.absence_of(self, player: Size) -> Absence? {
@@ -155,9 +165,9 @@ pub fn Plan.who_is_out(self, at: Size) -> List<Bool> {
   var out = List.filled(@players.size, false)
   if @absences.is_empty() { return out }  // Finding a shift's start takes time.
 
-  start = @start(at)
+  (start, end) = @span(at)
   for away in @absences {
-    if away.overlaps(start, start + @shifts[at].seconds) { out[away.player] = true }
+    if away.overlaps(start, end) { out[away.player] = true }
   }
 
   out
@@ -521,19 +531,18 @@ fn fitted(shifts: [Shift], game_seconds: ShiftSeconds) -> List<Shift> {
   claim is_fitted(shifts, result, game_seconds)
   claim shifts.is_empty() or result.sum(shift => shift.seconds) == game_seconds
 
-  var kept = List<Shift>(), left = game_seconds
-  for at, shift in shifts {
+  var kept = List<Shift>()
+  for at, (start, end) in spans(shifts) {
     // The prover can find these, but only by a long search.
-    invariant kept == shifts[..at] and left == game_seconds - start_of(shifts, at)
+    invariant kept == shifts[..at] and start_of(shifts, at) < game_seconds
     invariant shifts.is_empty() or at < shifts.size
 
-    if shift.seconds >= left or at == shifts.size - 1 {
-      kept.push(Shift { ..shift, seconds: left })
+    if end >= game_seconds or at == shifts.size - 1 {
+      kept.push(Shift { ..shifts[at], seconds: game_seconds - start })
       break
     }
 
-    kept.push(shift)
-    left -= shift.seconds
+    kept.push(shifts[at])
   }
 
   kept
@@ -629,7 +638,7 @@ pub spec fn is_absence_set(before: Plan, after: Plan, player: Size, away: Absenc
 pub spec fn is_changed_only_during(before: [Shift], after: [Shift], away: Absence) -> Bool {
   every at, part in after {
     any from, whole in before {
-      (start, end) = (start_of(after, at), start_of(after, at + 1))
+      (start, end) = span_of(after, at)
       is_within(after, at, before, from)
         and if whole.lineup.has(away.player) and away.meets(start, end) {
           away.covers(start, end) and not part.is_approved
@@ -641,8 +650,9 @@ pub spec fn is_changed_only_during(before: [Shift], after: [Shift], away: Absenc
 }
 
 pub spec fn is_within(parts: [Shift], at: Int, shifts: [Shift], from: Int) -> Bool {
-  start_of(shifts, from) <= start_of(parts, at)
-    and start_of(parts, at + 1) <= start_of(shifts, from + 1)
+  (start, end) = span_of(shifts, from)
+  (part_start, part_end) = span_of(parts, at)
+  start <= part_start and part_end <= end
 }
 
 // Each part lies within one of the shifts, and has its lineup and its approval.
@@ -657,7 +667,8 @@ pub spec fn is_divided(shifts: [Shift], parts: [Shift]) -> Bool {
 // No shift that has the player on court has this time inside it.
 pub spec fn is_edge(shifts: [Shift], player: Size, second: Int) -> Bool {
   every at, shift in shifts {
-    not (shift.lineup.has(player) and start_of(shifts, at) < second < start_of(shifts, at + 1))
+    (start, end) = span_of(shifts, at)
+    not (shift.lineup.has(player) and start < second < end)
   }
 }
 
@@ -666,20 +677,18 @@ fn with_edge_at(shifts: [Shift], player: Size, second: Int) -> List<Shift> {
   claim result.sum(shift => shift.seconds) == shifts.sum(shift => shift.seconds)
   claim is_divided(shifts, result) and is_edge(result, player, second)
 
-  var parts = List<Shift>(), start = 0
-  for at, shift in shifts {
-    invariant start == start_of(shifts, at) and start == start_of(parts, parts.size)
+  var parts = List<Shift>()
+  for at, (start, end) in spans(shifts) {
+    invariant start_of(parts, parts.size) == start_of(shifts, at)
     invariant is_divided(shifts, parts) and is_edge(parts, player, second)
 
-    end = start + shift.seconds
+    shift = shifts[at]
     if plays(shift.lineup, player) and start < second < end {
       parts.push(Shift { ..shift, seconds: second - start })
       parts.push(Shift { ..shift, seconds: end - second })
     } else {
       parts.push(shift)
     }
-
-    start = end
   }
 
   parts
@@ -695,13 +704,12 @@ fn approvals_withdrawn_for_absences(shifts: [Shift], absences: [Absence]) -> Lis
     result[at] == Shift { ..shift, is_approved }
   }
 
-  var checked = List<Shift>(), start = 0
-  for at, shift in shifts {
-    end = start + shift.seconds
+  var checked = List<Shift>()
+  for at, (start, end) in spans(shifts) {
+    shift = shifts[at]
     holds_absent =
       absences.any(away => plays(shift.lineup, away.player) and away.overlaps(start, end))
     checked.push(Shift { ..shift, is_approved: shift.is_approved and not holds_absent })
-    start = end
   }
 
   checked

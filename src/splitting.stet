@@ -2,7 +2,9 @@
 import ./absence { Absence, has_edges }
 import ./fallback
 import ./lineup { Lineup, is_legal, plays }
-import ./plan { Plan, Shift, has_same_setup, is_divided, is_edge, is_within, span_of, start_of }
+import ./plan {
+  Plan, Shift, has_same_setup, is_divided, is_edge, is_within, span_of, spans, start_of,
+}
 
 // Each such shift that holds the absent player is split wherever an absence starts or ends in it.
 pub fn split_for_fallbacks(edit plan: Plan, away: Absence) {
@@ -22,15 +24,13 @@ pub fn split_for_fallbacks(edit plan: Plan, away: Absence) {
     }
   }
 
-  var times = List<Int>(), start = 0
-  for at, shift in plan.shifts {
-    invariant start == start_of(plan.shifts, at)
+  var times = List<Int>()
+  for at, (start, end) in spans(plan.shifts) {
     invariant every earlier in 0..at { is_ready(plan, earlier, away, times) }
 
-    end = start + shift.seconds
     edges = absence.edges_within(plan.absences, start, end)
     if not edges.is_empty()
-        and plays(shift.lineup, away.player)
+        and plays(plan.shifts[at].lineup, away.player)
         and away.overlaps(start, end)
         and fallback.find(plan, at, away.player) is none {
       var trial = copy plan
@@ -38,8 +38,6 @@ pub fn split_for_fallbacks(edit plan: Plan, away: Absence) {
       proof parts_are_steady(plan, trial, at, away.player, edges)
       if has_fallback_during(trial, start, end, away) { times.append(edges) }
     }
-
-    start = end
   }
 
   plan.split_at_times(away.player, times)
@@ -49,17 +47,16 @@ pub fn split_for_fallbacks(edit plan: Plan, away: Absence) {
 // Says whether any of the shifts that are played in `start..end` has a fallback.
 fn has_fallback_during(plan: Plan, start: Int, end: Int, away: Absence) -> Bool {
   proved require plan.absences.has(away) and away.covers(start, end)
-  proved require is_steady(plan, start, end)
+  proved require 0 <= start and end <= 60 * plan.game_minutes and is_steady(plan, start, end)
 
   claim result or has_no_lineup(plan, start, end)
 
-  var second = start
-  while second < end {
-    invariant start <= second and has_no_lineup(plan, start, min(second, end))
+  for at, (from, to) in spans(plan.shifts) {
+    invariant has_no_lineup(plan, start, min(start_of(plan.shifts, at), end))
 
-    at = plan.shift_at(second)
-    if fallback.find(plan, at, away.player) is not none { return true }
-    second = plan.start(at + 1)
+    if from < end and start < to and fallback.find(plan, at, away.player) is not none {
+      return true
+    }
   }
 
   false
@@ -111,8 +108,8 @@ spec fn is_steady(plan: Plan, start: Int, end: Int) -> Bool {
 }
 
 proof fn parts_are_steady(plan: Plan, split: Plan, at: Size, player: Size, times: [Int]) {
-  spec start = start_of(plan.shifts, at)
-  spec end = start_of(plan.shifts, at + 1)
+  spec span = span_of(plan.shifts, at)
+  spec (start, end) = (span.0, span.1)
 
   require at < plan.shifts.size and plan.shifts[at].lineup.has(player)
   require has_same_setup(split, plan) and is_divided(plan.shifts, split.shifts)

@@ -2,7 +2,7 @@
 import unicode
 import ./clock
 import ./lineup { Lineup, coming_on, going_off, is_legal, only_in, total_class }
-import ./plan { Plan, is_available, start_of }
+import ./plan { Plan, is_available, span_of }
 import ./player { Player }
 import ./points
 
@@ -37,7 +37,8 @@ pub fn status(plan: Plan, at: Size) -> Status {
 pub fn shift_times(plan: Plan, at: Size) -> Text {
   require at < plan.shifts.size
 
-  "{clock.text(plan.start(at))}-{clock.text(plan.start(at + 1))}"
+  (start, end) = plan.span(at)
+  "{clock.text(start)}-{clock.text(end)}"
 }
 
 // Such as "Shift 2  8:00-16:00  7.5 of 8.0  approved".
@@ -54,7 +55,7 @@ pub fn shift_heading(plan: Plan, at: Size) -> Text {
 
 pub spec fn is_shift_heading(line: [u8], plan: Plan, at: Int) -> Bool {
   shift = plan.shifts.get(at) else return false
-  start = start_of(plan.shifts, at)
+  (start, end) = span_of(plan.shifts, at)
   total = total_class(shift.lineup, plan.players)
   verdict = if total > plan.limit_half_points {
     "OVER THE LIMIT"
@@ -66,7 +67,7 @@ pub spec fn is_shift_heading(line: [u8], plan: Plan, at: Int) -> Bool {
     "DRAFT"
   }
 
-  span = clock.written(start) + "-" + clock.written(start + shift.seconds)
+  span = clock.written(start) + "-" + clock.written(end)
   share = points.written(total) + " of " + points.written(plan.limit_half_points)
   line == "Shift " + signed_decimal(at + 1) + "  " + span + "  " + share + "  " + verdict
 }

@@ -41,6 +41,10 @@ pub fn find(plan: Plan, at: Size, lost: Size) -> Lineup? {
           invariant is_best_so_far(plan, at, from, lost, best, (a, b, c, d))
 
           four: Lineup = [a, b, c, d]
+
+          // This step makes the proof much quicker to find.
+          prove does_without(plan, at, lost, four)
+            == (not plays(four, lost) and plan.fits(four) and not out[d])
           if plays(four, lost) or not plan.fits(four) or out[d] { continue }
           rank = (
             changes(from, four),

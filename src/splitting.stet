@@ -1,9 +1,10 @@
 // Splits the shifts that have no fallback as a whole, but have one for part of their time.
 import ./absence { Absence, has_edges }
 import ./fallback
-import ./lineup { Lineup, is_legal, plays }
+import ./lineup { Lineup, plays }
 import ./plan {
-  Plan, Shift, has_same_setup, is_divided, is_edge, is_within, span_of, spans, start_of,
+  Plan, Shift, can_play, has_same_setup, is_divided, is_edge, is_on_court_while_out, is_within,
+  span_of, spans, start_of,
 }
 
 // Each such shift that holds the absent player is split wherever an absence starts or ends in it.
@@ -11,7 +12,7 @@ pub fn split_for_fallbacks(edit plan: Plan, away: Absence) {
   proved require plan.absences.has(away)
   proved require every at in 0..plan.shifts.size {
     (start, end) = span_of(plan.shifts, at)
-    if needs_mending(plan, at, away) { away.covers(start, end) }
+    if is_on_court_while_out(plan, at, away.player) { away.covers(start, end) }
   }
 
   claim has_same_setup(plan, old plan) and is_divided(old plan.shifts, plan.shifts)
@@ -19,7 +20,8 @@ pub fn split_for_fallbacks(edit plan: Plan, away: Absence) {
   // A shift that still has no fallback has none for any second of it.
   claim every at in 0..plan.shifts.size {
     (start, end) = span_of(plan.shifts, at)
-    if needs_mending(plan, at, away) and fallback.is_impossible(plan, at, away.player) {
+    if is_on_court_while_out(plan, at, away.player)
+        and fallback.is_impossible(plan, at, away.player) {
       has_no_lineup(plan, start, end)
     }
   }
@@ -62,19 +64,6 @@ fn has_fallback_during(plan: Plan, start: Int, end: Int, away: Absence) -> Bool 
   false
 }
 
-// The shift has the player on court during this absence.
-spec fn needs_mending(plan: Plan, at: Int, away: Absence) -> Bool {
-  shift = plan.shifts.get(at) else return false
-  (start, end) = span_of(plan.shifts, at)
-  shift.lineup.has(away.player) and away.meets(start, end)
-}
-
-// These four are within the limit, and none of them is out for any of the seconds in `start..end`.
-spec fn can_play(plan: Plan, four: Lineup, start: Int, end: Int) -> Bool {
-  is_legal(four, plan.players, plan.limit_half_points)
-    and every away in plan.absences { not (four.has(away.player) and away.meets(start, end)) }
-}
-
 pub spec fn has_no_lineup(plan: Plan, start: Int, end: Int) -> Bool {
   every second in start..end {
     every four: Lineup { not can_play(plan, four, second, second + 1) }
@@ -90,7 +79,7 @@ spec fn is_all_or_nothing(plan: Plan, at: Int) -> Bool {
 // The shift needs no splitting, or else these times have all that it needs.
 spec fn is_ready(plan: Plan, at: Int, away: Absence, times: [Int]) -> Bool {
   (start, end) = span_of(plan.shifts, at)
-  not needs_mending(plan, at, away)
+  not is_on_court_while_out(plan, at, away.player)
     or is_all_or_nothing(plan, at)
     or has_edges(times, plan.absences, start, end)
 }
@@ -140,13 +129,14 @@ proof fn parts_are_all_or_nothing(plan: Plan, split: Plan, away: Absence, times:
   require every at in 0..plan.shifts.size { is_ready(plan, at, away, times) }
 
   claim every part in 0..split.shifts.size {
-    if needs_mending(split, part, away) { is_all_or_nothing(split, part) }
+    if is_on_court_while_out(split, part, away.player) { is_all_or_nothing(split, part) }
   }
 
   // A part is all or nothing if its whole shift was, or else because it's steady.
   prove every at in 0..plan.shifts.size {
     every part in 0..split.shifts.size {
-      if is_within(split.shifts, part, plan.shifts, at) and needs_mending(plan, at, away) {
+      if is_within(split.shifts, part, plan.shifts, at)
+          and is_on_court_while_out(plan, at, away.player) {
         is_all_or_nothing(split, part)
       }
     }

@@ -115,6 +115,11 @@ pub spec fn is_out(plan: Plan, at: Int, player: Int) -> Bool {
   any away in plan.absences { away.player == player and away.meets(start, end) }
 }
 
+pub spec fn is_on_court_while_out(plan: Plan, at: Int, player: Size) -> Bool {
+  shift = plan.shifts.get(at) else return false
+  shift.lineup.has(player) and is_out(plan, at, player)
+}
+
 // The player has just this absence, or none. Apart from that, only the shifts may differ.
 pub spec fn is_absence_set(before: Plan, after: Plan, player: Size, away: Absence?) -> Bool {
   after.players == before.players

@@ -83,10 +83,16 @@ fn approvals_withdrawn_for_absences(shifts: [Shift], absences: [Absence]) -> Lis
 
 // ---- Terms for the claims ----
 
-// These four are within the limit, and none of them is out for the shift.
-pub spec fn can_field(plan: Plan, at: Int, four: Lineup) -> Bool {
+// These four are within the limit, and none of them is out for any of the seconds in `start..end`.
+pub spec fn can_play(plan: Plan, four: Lineup, start: Int, end: Int) -> Bool {
   is_legal(four, plan.players, plan.limit_half_points)
-    and is_available(four, plan.absences, plan.shifts, at)
+    and every away in plan.absences { not (four.has(away.player) and away.meets(start, end)) }
+}
+
+// These four can play the whole of this shift.
+pub spec fn can_field(plan: Plan, at: Int, four: Lineup) -> Bool {
+  (start, end) = span_of(plan.shifts, at)
+  can_play(plan, four, start, end)
 }
 
 // One of these four is out for the shift, and isn't on court in it already.

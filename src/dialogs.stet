@@ -5,11 +5,12 @@ import ./app { App, Notice, Offers }
 import ./clock
 import ./forms { AbsenceForm, PlayerForm }
 import ./lineup { Lineup }
+import ./offer_cells { OfferColumn, offer_cell }
 import ./plan { Plan }
 import ./player { Player }
 import ./points
 import ./substitutions { Move }
-import ./wording { OfferColumn }
+import ./wording
 
 const width: ui.Length = :fixed(80)
 const max_offer_rows = 10
@@ -156,7 +157,7 @@ fn offer_table(plan: Plan, from: Lineup, edit offers: Offers) {
     offers.selected,
     height: height,
     (row, column) => ui.with_size(height: :fixed(1), (room, _) => {
-      text = wording.offer_cell(plan, from, offers.lineups[row], OfferColumn.all[column], room)
+      text = offer_cell(plan, from, offers.lineups[row], OfferColumn.all[column], room)
       ui.label(text, align: offer_columns[column].align)
     }),
   )

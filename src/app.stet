@@ -4,6 +4,7 @@ import ./clock
 import ./forms { AbsenceForm, Mistake, PlayerForm }
 import ./lineup { Lineup, is_legal, plays, swapped }
 import ./mending { Report, is_marked_out }
+import ./notices { Notice }
 import ./plan {
   Direction, Plan, Refusal, brings_on_absent, can_field, can_move, can_resize, is_absence_set,
   is_approval_set, is_lineup_set, is_out, is_withdrawn_over_limit, is_removed, is_resized,
@@ -12,7 +13,6 @@ import ./plan {
 import ./player { Player }
 import ./points
 import ./substitutions { Move, is_offerable }
-import ./wording
 import ./workload { has_same_workload }
 
 pub table Screen | key: Char | title: Str {
@@ -38,9 +38,6 @@ pub data Offers {
   selected: Size = 0,
   over_limit: Lineup? = none,
 }
-
-// What the last key did, or why it did nothing. One that has to be read to its end `wraps`.
-pub data Notice { text: Text, is_problem: Bool = false, wraps: Bool = false }
 
 // The plan as it was before a change, and the shift that the cursor was in.
 pub data Version { plan: Frozen<Plan>, shift: Size }
@@ -79,10 +76,10 @@ pub fn App.move_cursor(edit self, players: Int, shifts: Int) {
 fn App.change(edit self, make: fn(edit Plan) fails Refusal | Mistake) -> Bool {
   var changed = copy @plan
   make(edit changed) catch e {
-    match e {
-      Refusal(refusal) => @refuse(refusal)
-      Mistake(mistake) => @warn(mistake.message)
-    }
+    @tell(match e {
+      Refusal(refusal) => notices.refused(refusal)
+      Mistake(mistake) => notices.mistaken(mistake)
+    })
 
     return false
   }
@@ -94,6 +91,42 @@ fn App.change(edit self, make: fn(edit Plan) fails Refusal | Mistake) -> Bool {
   @switch_to(changed)
   true
 }
+
+// Calls `change` for the cursor's shift.
+fn App.change_shift(edit self, make: fn(edit Plan, Size) fails Refusal | Mistake) {
+  at = @shift
+  _ = @change((edit next) => make(edit next, at))
+}
+
+// Calls `change` for one that can put approved lineups over the limit, and names those.
+fn App.change_points(edit self, make: fn(edit Plan) fails Refusal | Mistake) {
+  before = copy @plan.shifts
+  if @change(make) { @tell(notices.over_limit_now(before, @plan.shifts)) }
+}
+
+// Calls `change` for one that can put a shift at a time when one of its four is out, and warns of
+// that in each shift whose span is new or that was `moved`. The spans alone wouldn't show that two
+// shifts of one length have traded places.
+fn App.change_times(
+  edit self,
+  make: fn(edit Plan) fails Refusal | Mistake,
+  moved: [Int] = [],
+) -> Bool {
+  before = Set.of(spans(@plan.shifts))
+  if not @change(make) { return false }
+
+  var retimed = List<Size>()
+  for at, span in spans(@plan.shifts) {
+    if moved.has(at) or not before.has(span) { retimed.push(at) }
+  }
+
+  @tell(notices.on_court_while_out(@plan, retimed))
+  true
+}
+
+// This goes in front of anything else that the same key has said, so what an action did comes
+// before the warnings that it caused.
+fn App.tell(edit self, notice: Notice?) { @notice = notices.joined(notice, @notice) }
 
 // A change to the plan is the next thing that undo takes back, and nothing else counts as one.
 spec fn is_undoable(before: App, after: App) -> Bool {
@@ -109,7 +142,7 @@ pub fn App.undo(edit self) {
     @plan == old @plan
   }
 
-  version = @history.pop() else return @warn("There's nothing to undo.")
+  version = @history.pop() else return @tell(notices.nothing_to_undo)
   @shift = version.shift
   @switch_to(version.plan)
 }
@@ -121,88 +154,6 @@ fn App.switch_to(edit self, take plan: Plan) {
   @move_cursor(0, 0)
   @held = none
   @dialog = none
-}
-
-// The same, for a change to the cursor's shift.
-fn App.change_shift(edit self, make: fn(edit Plan, Size) fails Refusal | Mistake) {
-  at = @shift
-  _ = @change((edit next) => make(edit next, at))
-}
-
-// The same, for a change that moves the shift's start or end, while absences stay where they are.
-fn App.change_times(edit self, make: fn(edit Plan, Size) fails Refusal | Mistake) {
-  before = copy @plan
-  @change_shift(make)
-  @add_warnings(on_court_while_out(before, @plan))
-}
-
-// Returns a sentence for each shift whose time has changed, and that holds someone who's out.
-fn on_court_while_out(before: Plan, after: Plan) -> List<Text> {
-  unmoved = Set.of(spans(before.shifts))
-  var sentences = List<Text>()
-  for at, span in spans(after.shifts) {
-    if not unmoved.has(span) and out_warning(after, at) is some(warning) { sentences.push(warning) }
-  }
-
-  sentences
-}
-
-fn out_warning(plan: Plan, at: Size) -> Text? {
-  if not plan.holds_absent(at) { return none }
-  names = wording.labels(plan.out_among(at, plan.shifts[at].lineup))
-  "Shift {at + 1} has {names} on court while out, so it isn't approved."
-}
-
-// The same as `change`, for one that can put approved lineups over the limit.
-fn App.change_points(edit self, make: fn(edit Plan) fails Refusal | Mistake) {
-  before = copy @plan.shifts
-  if not @change(make) { return }
-
-  var withdrawn = List<Size>()
-  for at, shift in before {
-    if shift.is_approved and not @plan.shifts[at].is_approved { withdrawn.push(at) }
-  }
-
-  if not withdrawn.is_empty() {
-    @warn("Over the limit now. No longer approved: {shift_numbers(withdrawn)}.")
-  }
-}
-
-// Such as "shifts 1, 3".
-fn shift_numbers(shifts: [Size]) -> Text {
-  noun = if shifts.size == 1 { "shift" } else { "shifts" }
-  "{noun} {shifts.map(at => "{at + 1}").join(", ")}"
-}
-
-fn App.warn(edit self, text: Str) { @notice = Notice { text, is_problem: true } }
-
-// These go after anything that the notice already says.
-fn App.add_warnings(edit self, sentences: [Text]) {
-  if sentences.is_empty() { return }
-  so_far = @notice.map(notice => "{notice.text} ") else ""
-  @notice = Notice { text: so_far + sentences.join(" "), is_problem: true, wraps: true }
-}
-
-fn App.refuse(edit self, refusal: Refusal) {
-  @notice = Notice { text: explain(refusal), is_problem: true, wraps: refusal is :players_out(_) }
-}
-
-fn explain(refusal: Refusal) -> Text {
-  match refusal {
-    :shirt_taken(wearer) => "{wearer.name} already wears {wearer.shirt}."
-    :still_plays(shift) =>
-      "That player is in shift {shift + 1}. Swap them out of every shift first."
-    :over_limit => "That lineup is over the limit, so it can't be approved."
-    :only_shift => "The only shift has to last the whole game."
-    :too_short => "A shift has to last at least a second."
-    :no_time_in(shift) => "That would leave no time for shift {shift + 1}."
-    :players_out(players) => wording.out_for_shift(players)
-    :out_too_late => "An absence has to start before the game ends."
-    :back_too_soon => "The return has to be after the absence starts."
-    :back_too_late => "The return can't be past the game's end."
-    :already_first => "This is the first shift, so it can't move earlier."
-    :already_last => "This is the last shift, so it can't move later."
-  }
 }
 
 // Acts on what was typed into the open dialog.
@@ -305,8 +256,10 @@ pub fn App.submit(edit self) {
     }
     :limit(typed) => @change_points((edit next) => next.set_limit(forms.read_points(typed)))
     :game_length(typed) => @set_game_length(typed)
-    :shift_length(typed) =>
-      @change_times((edit next, at) => next.resize_shift(at, forms.read_seconds(typed)))
+    :shift_length(typed) => {
+      at = @shift
+      _ = @change_times((edit next) => next.resize_shift(at, forms.read_seconds(typed)))
+    }
     :absence(form) => @submit_absence(form)
     :help => @dialog = none
     :offers(offers) => if offers.lineups.get(offers.selected) is some(four) { @set_lineup(four) }
@@ -346,13 +299,7 @@ fn App.submit_absence(edit self, form: AbsenceForm) {
     none => next.clear_absence(player)
   })
 
-  Report { mended, unmended } = report else return
-  var text = "Mended {mended.with_noun("shift", "shifts")}."
-  if not unmended.is_empty() {
-    text.add(" Couldn't mend {shift_numbers(unmended)}: no fallback.")
-  }
-
-  @notice = Notice { text, is_problem: not unmended.is_empty(), wraps: true }
+  @tell(report.map(done => notices.mended(done)))
 }
 
 // This gives the bounds itself, so that a slip in the code's own can't change it too.
@@ -406,7 +353,7 @@ spec fn is_lineup_tried(before: Plan, after: Plan, at: Size, four: Lineup) -> Bo
 
 pub fn App.copy_lineup(edit self) {
   @copied = @lineup()
-  @notice = Notice { text: "Copied this lineup. Press v in another shift to use it there." }
+  @tell(notices.copied)
 }
 
 pub fn App.paste_lineup(edit self) {
@@ -417,7 +364,7 @@ pub fn App.paste_lineup(edit self) {
     @plan == old @plan
   }
 
-  @set_lineup(@copied else return @warn("Press c to copy a lineup first."))
+  @set_lineup(@copied else return @tell(notices.nothing_copied))
 }
 
 pub fn App.split_shift(edit self) {
@@ -439,7 +386,8 @@ pub fn App.remove_shift(edit self) {
     @plan == old @plan
   }
 
-  @change_times((edit next, at) => next.remove_shift(at))
+  at = @shift
+  _ = @change_times((edit next) => next.remove_shift(at))
 }
 
 pub fn App.lengthen_shift(edit self, seconds: Int) {
@@ -451,7 +399,8 @@ pub fn App.lengthen_shift(edit self, seconds: Int) {
     @plan == old @plan
   }
 
-  @change_times((edit next, at) => next.resize_shift(at, next.shifts[at].seconds + seconds))
+  at = @shift
+  _ = @change_times((edit next) => next.resize_shift(at, next.shifts[at].seconds + seconds))
 }
 
 // The cursor follows the shift, so that it can be moved again.
@@ -469,31 +418,21 @@ pub fn App.move_shift(edit self, direction: Direction) {
 
   claim has_same_workload(old @plan, @plan)
 
-  from = @shift
-  if not @change((edit next) => next.move_shift(from, direction)) { return }
+  (from, to) = (@shift, @shift + direction.step)
+  if not @change_times((edit next) => next.move_shift(from, direction), moved: [from, to]) {
+    return
+  }
 
-  @shift = from + direction.step
-  proof workload.move_keeps_workload(old @plan, @plan, from, @shift)
-  @notice = Notice { text: "Moved to {wording.shift_times(@plan, @shift)}." }
-
-  // Two shifts of one length leave every span as it was, so `change_times` would miss them.
-  traded = [min(from, @shift), max(from, @shift)]
-  @add_warnings(traded.filter_map(at => out_warning(@plan, at)))
+  @shift = to
+  proof workload.move_keeps_workload(old @plan, @plan, from, to)
+  @tell(notices.moved(@plan, to))
 }
 
 fn App.set_game_length(edit self, typed: Str) {
   before = copy @plan
-  _ = @change((edit next) => next.set_game_minutes(forms.read_game_minutes(typed)))
-  dropped = before.shifts.size - @plan.shifts.size
-  if dropped > 0 {
-    @warn("Dropped {dropped.with_noun("shift", "shifts")} from the end.")
+  if @change_times((edit next) => next.set_game_minutes(forms.read_game_minutes(typed))) {
+    @tell(notices.dropped(before, @plan))
   }
-
-  too_late = before.absences.filter(away => @plan.absence_of(away.player) is none)
-  @add_warnings(
-    too_late.map(away => "Dropped the absence of {before.players[away.player].label()}.")
-  )
-  @add_warnings(on_court_while_out(before, @plan))
 }
 
 // Returns who goes off and who comes on if this player is swapped with the held one. That takes one
@@ -535,7 +474,9 @@ pub fn App.pick(edit self) {
     return
   }
 
-  if @plan.who_is_out(@shift)[on] { return @refuse(:players_out([@plan.players[on]])) }
+  if @plan.who_is_out(@shift)[on] {
+    return @tell(notices.refused(:players_out([@plan.players[on]])))
+  }
 
   four = swapped(@lineup(), off, on)
   if @plan.fits(four) { @set_lineup(four) } else { @offer(Move { off, on }, over_limit: four) }

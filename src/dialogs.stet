@@ -1,10 +1,11 @@
 // The dialogs that open over a screen.
 import extra/term_ui as ui
 import extra/tui { Style }
-import ./app { App, Notice, Offers }
+import ./app { App, Offers }
 import ./clock
 import ./forms { AbsenceForm, PlayerForm }
 import ./lineup { Lineup }
+import ./notices { Notice }
 import ./offer_cells { OfferColumn, offer_cell }
 import ./plan { Plan }
 import ./player { Player }

@@ -201,7 +201,7 @@ pub spec fn is_moved(before: Plan, after: Plan, at: Int, to: Int) -> Bool {
 }
 
 // Just the shifts that start before the game ends are kept, and only the last of them is retimed.
-spec fn is_fitted(before: [Shift], after: [Shift], game_seconds: Int) -> Bool {
+pub spec fn is_fitted(before: [Shift], after: [Shift], game_seconds: Int) -> Bool {
   after.size <= before.size and every at, shift in before {
     start = start_of(before, at)
     (at < after.size) == (start < game_seconds)

@@ -11,9 +11,9 @@ import ./lineup { Lineup, is_legal, plays, swapped }
 import ./mending { Report, is_marked_out }
 import ./notices { Notice }
 import ./plan {
-  Direction, Plan, Refusal, brings_on_absent, can_field, can_move, can_resize, is_absence_set,
-  is_fitted, is_approval_set, is_lineup_set, is_out, is_withdrawn_over_limit, is_removed,
-  is_resized, is_halved, is_moved, place_after, spans,
+  Direction, Plan, Refusal, Span, brings_on_absent, can_field, can_move, can_resize, is_absence_set,
+  is_approval_set, is_fitted, is_halved, is_lineup_set, is_moved, is_out, is_removed, is_resized,
+  is_withdrawn_over_limit, place_after, spans,
 }
 import ./player { Player }
 import ./points
@@ -134,23 +134,29 @@ fn App.change_points(edit self, make: fn(edit Plan) fails Refusal | Mistake) {
 }
 
 // Calls `change` for one that can put a shift at a time when one of its four is out, and warns of
-// that in each shift whose span is new or that was `moved`. The spans alone wouldn't show that two
-// shifts of one length have traded places.
+// that in each shift that it retimes.
 fn App.change_times(
   edit self,
   make: fn(edit Plan) fails Refusal | Mistake,
   moved: [Int] = [],
 ) -> Bool {
-  before = Set.of(spans(@plan.shifts))
+  before = spans(@plan.shifts)
   if not @change(make) { return false }
 
-  var retimed = List<Size>()
-  for at, span in spans(@plan.shifts) {
-    if moved.has(at) or not before.has(span) { retimed.push(at) }
+  @tell(notices.on_court_while_out(@plan, retimed(before, spans(@plan.shifts), moved)))
+  true
+}
+
+// Returns the shifts whose span is new, and those that were `moved`, since the spans don't show
+// that two shifts of one length have traded places. Both lists of spans are in order.
+fn retimed(before: [Span], after: [Span], moved: [Int]) -> List<Size> {
+  var found = List<Size>(), passed = 0
+  for at, span in after {
+    while passed < before.size and before[passed] < span { passed += 1 }
+    if before.get(passed) != span or moved.has(at) { found.push(at) }
   }
 
-  @tell(notices.on_court_while_out(@plan, retimed))
-  true
+  found
 }
 
 // Drops whatever refers to positions in the old plan, since a player or a shift may have gone.

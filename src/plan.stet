@@ -101,6 +101,7 @@ pub fn spans(shifts: [Shift]) -> List<Span> {
   claim result.size == shifts.size and every at, span in result { span == span_of(shifts, at) }
 
   var found = List<Span>(), start = 0
+  found.reserve(shifts.size)
   for shift in shifts {
     found.push((start, start + shift.seconds))
     start += shift.seconds

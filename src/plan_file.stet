@@ -26,6 +26,7 @@ pub type PlanFile {
   // file.
   has_changed: Bool = false,
 }
+  // So `save` misses no change by returning early for a plan that's saved already.
   claim @has_changed or if @state is :saved(plan, _) { plan == @opened }
   claim every method {
     if old @state is :given_up { @state is :given_up }
